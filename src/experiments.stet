@@ -1,0 +1,72 @@
+// What the product team says about each experiment, and the JSON file that they say it in.
+import json { Json }
+import time
+
+pub type Design = control | trial
+
+// When a setting that a device has downloaded starts to decide what it shows.
+pub table Rule     | description: Str {
+  immediately      | "as soon as it's downloaded"
+  next_launch      | "at the first launch after it's downloaded"
+  until_first_view | "as soon as it's downloaded, until the device has shown a downloaded design"
+}
+
+// What a device shows while it has no setting in effect.
+pub type Fallback = control | neither
+
+pub type Name = Text
+  where not it.is_empty(), "can't be empty", it == it.trim(), "can't begin or end with a space"
+
+pub data Experiment {
+  name: Name,
+  control: Name,
+  trial: Name,
+  takes_effect: Rule,
+  screens: Names,
+  actions: Names,
+  without_setting: Fallback = :control,
+  ends: Moment? = none,
+} where control != trial, "the two designs need different names"
+
+pub type Names = List<Name> where it.size > 0, "needs at least one name"
+
+pub Experiment is Json
+
+pub fn Experiment.design_name(self, design: Design) -> Str {
+  match design {
+    :control => @control
+    :trial => @trial
+  }
+}
+
+pub fn Experiment.design_named(self, name: Str) -> Design? {
+  claim result == Design.all.first_where(design => @design_name(design) == name)
+
+  if name == @control { :control } else if name == @trial { :trial } else { none }
+}
+
+pub fn Experiment.has_ended(self, at: Moment) -> Bool { @ends is some(end) and end <= at }
+
+pub data InvalidExperiments { reason: Text }
+
+// Unknown fields are refused, since a misspelled "ends" would quietly change the results.
+pub fn parse(text: Str) -> List<Experiment> {
+  experiments = json.decode_strict<List<Experiment>>(text.trim_prefix("\u{feff}")) catch e {
+    fail InvalidExperiments { reason: "{e}" }
+  }
+
+  if experiments.is_empty() {
+    fail InvalidExperiments { reason: "there are no experiments" }
+  }
+
+  var names = Set<Text>()
+  for experiment in experiments {
+    if names.has(experiment.name) {
+      fail InvalidExperiments { reason: "two experiments are named \"{experiment.name}\"" }
+    }
+
+    names.add(experiment.name)
+  }
+
+  experiments
+}
