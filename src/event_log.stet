@@ -1,0 +1,116 @@
+// Reads CSV files of events, whose rows may be in any order.
+import csv
+import time
+import ./events { Customer, Event, What }
+import ./experiments { Design, Experiment }
+
+const columns: List<Text> = ["time", "customer", "device", "event", "name", "design"]
+
+data Row { time: Text, customer: Text, device: Text, event: Text, name: Text, design: Text }
+
+Row is csv.Csv
+
+type Kind = assign | download | launch | view | action
+
+pub data InvalidLog { line: Int, reason: Text }
+
+data InvalidRow { reason: Text }
+
+pub type EventLog {
+  by_customer: Map<Text, List<Event>> = Map(),
+  // How many rows were left out, for each experiment that the experiments file doesn't have.
+  pub readonly unknown_experiments: Map<Text, Int> = Map(),
+}
+
+pub fn EventLog.new() -> EventLog { EventLog {} }
+
+pub fn EventLog.add_file(edit self, experiments: [Experiment], text: Str) {
+  var reader = csv.named_reader(text, ',') catch e { fail invalid_csv(e) }
+  reader.rename_columns(name => name.trim().lower_ascii()) catch e { fail invalid_csv(e) }
+  if columns.first_where(column => not reader.names.has(column)) is some(missing) {
+    fail InvalidLog { line: 1, reason: "there's no column named \"{missing}\"" }
+  }
+
+  while reader.next() catch e { fail invalid_csv(e) } {
+    row = reader.decode<Row>(csv.RecordOptions { trim_cells: true }) catch e {
+      fail InvalidLog { line: e.line, reason: "{e.message}" }
+    }
+
+    @add_row(experiments, row) catch e { fail InvalidLog { line: reader.line, reason: e.reason } }
+  }
+}
+
+// Returns the customers in order of their ids.
+pub fn EventLog.into_customers(take self) -> List<Customer> {
+  var customers = List<Customer>()
+  for id, events in take @by_customer { customers.push(Customer.new(id, events)) }
+  customers.sort_by(customer => customer.id[..])
+  customers
+}
+
+fn invalid_csv(error: csv.ParseError) -> InvalidLog {
+  InvalidLog { line: error.line, reason: "{error.kind.message()}" }
+}
+
+fn EventLog.add_row(edit self, experiments: [Experiment], row: Row) {
+  at = time.parse(row.time) else fail InvalidRow {
+    reason: "the time \"{row.time}\" isn't like 2027-01-04T09:30:00Z or 2027-01-04T10:30:00+01:00",
+  }
+
+  customer = required(row.customer, "customer")
+
+  if read_what(experiments, row) is some(what) {
+    @by_customer.get_or_insert(customer, []).push(Event { time: at, what })
+  } else {
+    @unknown_experiments.increment(row.name)
+  }
+}
+
+// Returns none if the row is about an experiment that isn't among `experiments`.
+fn read_what(experiments: [Experiment], row: Row) -> What? {
+  kind = Kind.from_name(row.event) else fail InvalidRow {
+    reason: "the event \"{row.event}\" isn't assign, download, launch, view or action",
+  }
+
+  // A view's design is worked out by the replay, so one that's given would be silently overruled.
+  if kind is :launch | :view | :action and not row.design.is_empty() {
+    fail InvalidRow { reason: "only an assign or a download can have a design" }
+  }
+
+  match kind {
+    :assign => {
+      design = required(row.design, "design")
+      experiment = try find_experiment(experiments, row)
+      :assign(experiment.name, read_design(experiment, design))
+    }
+    :download => {
+      device = required(row.device, "device")
+      experiment = try find_experiment(experiments, row)
+      if row.design.is_empty() { return :download(device, experiment.name, none) }
+      :download(device, experiment.name, read_design(experiment, row.design))
+    }
+    :launch => :launch(required(row.device, "device"))
+    :view => :view(required(row.device, "device"), required(row.name, "name"))
+    :action => :action(required(row.name, "name"))
+  }
+}
+
+fn find_experiment(experiments: [Experiment], row: Row) -> read Experiment? {
+  from experiments
+
+  name = required(row.name, "name")
+  experiments.first_where(experiment => experiment.name == name)
+}
+
+fn read_design(experiment: Experiment, name: Str) -> Design {
+  experiment.design_named(name) else fail InvalidRow {
+    reason: "the design \"{name}\" isn't {experiment.control} or {experiment.trial}",
+  }
+}
+
+fn required(cell: Str, column: Str) -> Str {
+  from cell
+
+  if cell.is_empty() { fail InvalidRow { reason: "the {column} is missing" } }
+  cell
+}

@@ -1,0 +1,79 @@
+import tasks
+import ./samples { form, header, second }
+
+fn read_files(files: [Text]) -> EventLog {
+  var log = EventLog.new()
+  for file in files { log.add_file([form()], file) }
+  log
+}
+
+fn refusal(file: Str) -> Text {
+  _ = read_files([file]) catch e { return "{e.line}: {e.reason}" }
+  "accepted"
+}
+
+fn row_refusal(cells: Str) -> Text { refusal("{header}1970-01-01T00:00:01Z,{cells}\n") }
+
+const one_of_each = """
+  time,customer,device,event,name,design
+  1970-01-01T00:00:01Z,ann,phone,view,pay,
+  1970-01-01T00:00:01Z,ann,phone,action,send,
+  1970-01-01T00:00:01Z,ann,phone,download,form,old
+  1970-01-01T00:00:01Z,ann,tablet,download,form,
+  1970-01-01T00:00:01Z,ann,phone,launch,,
+  1970-01-01T00:00:01Z,ann,,assign,form,new
+  """
+
+test "events at one instant are ordered by their kind, and then as they were read" {
+  expect read_files([one_of_each]).into_customers()[0].events.map(event => event.what) == [
+    :assign("form", :trial),
+    :launch("phone"),
+    :download("phone", "form", :control),
+    :download("tablet", "form", none),
+    :action("send"),
+    :view("phone", "pay"),
+  ]
+}
+
+test "files are merged by time, whatever their offsets, columns and line endings" {
+  plain = "{header}1970-01-01T00:00:09Z,bob,,action,send,\n1970-01-01T00:00:02Z,ann,,action,send,"
+  exported = "\u{feff}Event, Name,Design,Device,Customer,Time,Region\r\n"
+    + "action,cancel,,, bob ,1970-01-01T01:00:03+01:00,EU\r\n"
+  customers = read_files([plain, exported]).into_customers()
+  expect customers.map(customer => customer.id) == ["ann", "bob"]
+  expect customers[1].events.map(event => event.time) == [second(3), second(9)]
+}
+
+test "rows for other experiments are counted" {
+  row = "1970-01-01T00:00:01Z,ann,phone,download,logo,blue\n"
+  log = read_files([header + row + row.replace("download", "assign")])
+  expect log.unknown_experiments == Map.of_pairs([("logo", 2)])
+  expect log.into_customers().is_empty()
+}
+
+test "a row that can't be replayed is refused, with its line" {
+  expect row_refusal(",,action,send,") == "2: the customer is missing"
+  expect row_refusal("ann,,{each("view,pay", "launch,", "download,form")},")
+    == "2: the device is missing"
+  expect row_refusal("ann,phone,{each("view", "action", "download")},,") == "2: the name is missing"
+  expect row_refusal("ann,,assign,form,") == "2: the design is missing"
+  expect row_refusal("ann,phone,{each("assign", "download")},form,blue")
+    == `2: the design "blue" isn't old or new`
+  expect row_refusal("ann,phone,view,pay,new")
+    == "2: only an assign or a download can have a design"
+  expect row_refusal("ann,phone,tap,pay,").starts_with(`2: the event "tap" isn't`)
+  expect row_refusal("ann,phone").starts_with("2: ")
+  expect refusal("{header}\n2027-01-04T09:30:00,ann,,action,send,").starts_with("3: the time")
+}
+
+test "a file needs every column" {
+  expect refusal("time,customer,device,event,name\n") == `1: there's no column named "design"`
+  expect refusal("") == `1: there's no column named "time"`
+}
+
+test "a damaged file is read or refused" (position: u16, new_byte: u8?) {
+  var bytes = copy one_of_each.bytes
+  index = Int(position) % bytes.size
+  if new_byte is some(byte) { bytes[index] = byte } else { bytes.truncate(index) }
+  _ = tasks.isolated(limits: tasks.Limits { cpu: :total(1s) }, () => refusal(bytes.utf8_lossy()))
+}
