@@ -45,6 +45,8 @@ pub fn Experiment.design_named(self, name: Str) -> Design? {
   if name == @control { :control } else if name == @trial { :trial } else { none }
 }
 
+pub fn Experiment.has_screen(self, screen: Str) -> Bool { @screens.any(name => name[..] == screen) }
+
 pub fn Experiment.has_ended(self, at: Moment) -> Bool { @ends is some(end) and end <= at }
 
 pub data InvalidExperiments { reason: Text }

@@ -1,0 +1,58 @@
+import ./experiments { Rule }
+import ./samples { customer, form, second }
+
+fn seen(script: Str, experiment: Experiment = form()) -> Text {
+  replay(experiment, customer(script)).sightings
+    .map(sighting => "{experiment.design_name(sighting.design)}@{sighting.time.seconds()}")
+    .join(" ")
+}
+
+test "a download isn't a sighting, and nor is a view of another screen" {
+  script = "assign new, download phone, launch phone, view phone home, send"
+  expect seen(script, form(each(Rule.all))) == ""
+  expect replay(form(), customer(script)).has_downloaded
+}
+
+test "a phone keeps its old setting until it downloads again" {
+  expect seen(
+    "assign old, download phone, assign new, view phone, download phone, view phone review"
+  ) == "old@4 new@6"
+}
+
+test "each device has its own settings and launches" {
+  script = "assign new, download phone, download tablet, launch tablet, view phone, view tablet"
+  expect seen(script, form(:next_launch)) == "old@5 new@6"
+}
+
+test "a download waits for the launch after the one that fetched it" {
+  script = "assign new, download phone, +launch phone, view phone, launch phone, +view phone"
+  expect seen(script, form(:next_launch)) == "old@3 new@4"
+}
+
+test "before the assignment, only a downloaded design counts" {
+  expect seen("download phone, view phone, assign new, view phone") == "old@4"
+  expect seen("download phone old, view phone, assign new") == "old@2"
+}
+
+test "an experiment can show neither design without a setting" {
+  experiment = Experiment { ..form(), without_setting: :neither }
+  expect seen("assign new, view phone, download phone, view phone", experiment) == "new@4"
+}
+
+test "other experiments' assignments and downloads change nothing" {
+  script = "assign new, download phone new, view phone"
+  expect replay(Experiment { ..form(), name: "logo" }, customer(script)) == History {}
+}
+
+test "nothing counts once the experiment has ended" {
+  experiment = Experiment { ..form(), ends: second(3) }
+  expect seen("assign new, view phone, view phone", experiment) == "old@2"
+  expect replay(experiment, customer("send, send, assign new")) == History {}
+}
+
+test "a repeated assignment isn't a reassignment" {
+  expect replay(form(), customer("assign new, assign new, assign old")).assignments == [
+    Assignment { time: second(1), design: :trial },
+    Assignment { time: second(3), design: :control },
+  ]
+}
