@@ -47,6 +47,8 @@ pub fn Experiment.design_named(self, name: Str) -> Design? {
 
 pub fn Experiment.has_screen(self, screen: Str) -> Bool { @screens.any(name => name[..] == screen) }
 
+pub fn Experiment.has_action(self, action: Str) -> Bool { @actions.any(name => name[..] == action) }
+
 pub fn Experiment.has_ended(self, at: Moment) -> Bool { @ends is some(end) and end <= at }
 
 pub data InvalidExperiments { reason: Text }

@@ -1,0 +1,122 @@
+// What one customer saw and did in one experiment, and which group that puts them in.
+import ./events { Customer, Event }
+import ./experiments { Design, Experiment }
+import ./periods { Period, join_sightings, period_before, start_in_order }
+import ./replay { Assignment, comes_from, is_original, is_view_in, replay }
+
+pub type Standing = clean | mixed | unexposed
+
+pub type Placement = before_assignment | before_exposure | during(period: Size)
+
+pub data Action { time: Moment, name: Text, placement: Placement }
+
+pub type Outcome {
+  pub readonly customer: Text,
+  pub readonly assignments: List<Assignment>,
+  pub readonly periods: List<Period>,
+  pub readonly actions: List<Action>,
+  pub readonly has_downloaded: Bool,
+}
+  // An action is never credited to a later exposure.
+  claim every action in @actions {
+    if action.placement is :during(index) {
+      index < @periods.size and @periods[index].start() < action.time
+    }
+  }
+
+pub fn Outcome.new(experiment: Experiment, customer: Customer) -> Outcome {
+  // Every exposure begins with a view, so a customer who only downloaded has none.
+  claim every period in result.periods {
+    any event in customer.events {
+      is_view_in(experiment, event) and comes_from(period.first, event)
+    }
+  }
+
+  claim every sighting in replay(experiment, customer).sightings { result.saw(sighting.design) }
+  claim is_original(experiment, customer.events, result.assignments.first())
+
+  history = replay(experiment, customer)
+  periods = join_sightings(history.sightings)
+  var actions = List<Action>()
+  for event in customer.events {
+    :action(name) = event.what else continue
+    if experiment.has_action(name) and not experiment.has_ended(event.time) {
+      placement = place(event.time, history.assignments.first(), periods)
+      actions.push(Action { time: event.time, name, placement })
+    }
+  }
+
+  Outcome {
+    customer: customer.id,
+    assignments: history.assignments,
+    periods,
+    actions,
+    has_downloaded: history.has_downloaded,
+  }
+}
+
+fn place(time: Moment, original: Assignment?, periods: [Period]) -> Placement {
+  proved require start_in_order(periods)
+
+  claim if result is :during(index) { index < periods.size and periods[index].start() < time }
+  claim every i, period in periods {
+    if period.start() < time { result is :during(index) and i <= index }
+  }
+
+  if period_before(periods, time) is some(index) { return :during(index) }
+  if original is some(assignment) and assignment.time <= time {
+    :before_exposure
+  } else {
+    :before_assignment
+  }
+}
+
+pub fn Outcome.original(self) -> Design? { @assignments.first()?.design }
+
+pub fn Outcome.saw(self, design: Design) -> Bool {
+  @periods.any(period => period.design() == design)
+}
+
+pub fn Outcome.saw_both(self) -> Bool { @saw(:control) and @saw(:trial) }
+
+// Returns none for a customer who was never assigned.
+pub fn Outcome.standing(self) -> Standing? {
+  claim (result is none) == @assignments.is_empty()
+  claim if @original() is some(original) {
+    (result == :unexposed) == @periods.is_empty()
+      and (result == :mixed) == any period in @periods { period.design() != original }
+  }
+
+  // Someone who saw both designs never passes for clean or unexposed.
+  claim if @saw_both() and not @assignments.is_empty() { result == :mixed }
+
+  original = try @original()
+  if @periods.is_empty() { return :unexposed }
+  if @periods.all(period => period.design() == original) { :clean } else { :mixed }
+}
+
+// Returns the design that the action is credited to.
+pub fn Outcome.design_at(self, action: Action) -> Design? {
+  if action.placement is :during(index) { @periods[index].design() } else { none }
+}
+
+// Returns an outcome for each customer who was assigned, or who saw a design without being
+// assigned.
+pub fn rebuild(experiment: Experiment, customers: [Customer]) -> List<Outcome> {
+  claim every customer in customers {
+    if takes_part(Outcome.new(experiment, customer)) {
+      result.has(Outcome.new(experiment, customer))
+    }
+  }
+
+  customers.filter_map(customer => {
+    outcome = Outcome.new(experiment, customer)
+    if takes_part(outcome) { outcome } else { none }
+  })
+}
+
+fn takes_part(outcome: Outcome) -> Bool {
+  claim if outcome.saw(:control) or outcome.saw(:trial) or outcome.original() is not none { result }
+
+  not outcome.assignments.is_empty() or not outcome.periods.is_empty()
+}
