@@ -95,11 +95,6 @@ pub fn Outcome.standing(self) -> Standing? {
   if @periods.all(period => period.design() == original) { :clean } else { :mixed }
 }
 
-// Returns the design that the action is credited to.
-pub fn Outcome.design_at(self, action: Action) -> Design? {
-  if action.placement is :during(index) { @periods[index].design() } else { none }
-}
-
 // Returns an outcome for each customer who was assigned, or who saw a design without being
 // assigned.
 pub fn rebuild(experiment: Experiment, customers: [Customer]) -> List<Outcome> {
