@@ -1,0 +1,68 @@
+// Finds each change in the design that a customer saw, and why it happened.
+import ./experiments { Design }
+import ./periods { Period }
+import ./replay { Sighting }
+
+// The first three are moves to the design that the customer is assigned at the time. The rest are
+// ways for a device to show a design that they aren't.
+pub type Cause =
+  | new_assignment(assigned: Moment)
+  | other_device(previous: Text)
+  | caught_up
+  | not_assigned
+  | held_back(downloaded: Moment)
+  | no_setting
+  | old_setting(assigned: Moment)
+  | wrong_download
+
+// `period` is the index of the exposure period that the crossover begins.
+pub data Crossover { period: Size, cause: Cause }
+
+// A first period is a crossover too, if it shows the design that wasn't originally assigned.
+pub fn find_crossovers(original: Design?, periods: [Period]) -> List<Crossover> {
+  claim every crossover in result { crossover.period < periods.size }
+  claim every i in 1..periods.size {
+    any crossover in result { crossover.period == i }
+  }
+
+  claim every i, period in periods {
+    if original is some(design) and period.design() != design {
+      any crossover in result { crossover.period == i }
+    }
+  }
+
+  var crossovers = List<Crossover>()
+  for index, period in periods {
+    if index > 0 or (original is some(design) and design != period.design()) {
+      crossovers.push(Crossover {
+        period: index,
+        cause: cause_of(period.first, periods.get(index - 1)),
+      })
+    }
+  }
+
+  crossovers
+}
+
+fn cause_of(sighting: Sighting, previous: read Period?) -> Cause {
+  assignment = sighting.assignment else return :not_assigned
+  if sighting.design != assignment.design {
+    if sighting.cache.latest is some(latest) and latest.design == assignment.design {
+      return :held_back(latest.downloaded)
+    }
+
+    setting = sighting.cache.in_effect else return :no_setting
+    return if setting.was_assigned { :old_setting(assignment.time) } else { :wrong_download }
+  }
+
+  // If the assignment was the same when the last period began, then that period was the exception.
+  if previous is some(period) and period.first.assignment?.design == assignment.design {
+    return if period.last.device == sighting.device {
+      :caught_up
+    } else {
+      :other_device(period.last.device)
+    }
+  }
+
+  :new_assignment(assignment.time)
+}
