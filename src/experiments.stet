@@ -4,6 +4,10 @@ import time
 
 pub type Design = control | trial
 
+pub fn Design.other(self) -> Design {
+  if self is :control { :trial } else { :control }
+}
+
 // When a setting that a device has downloaded starts to decide what it shows.
 pub table Rule     | description: Str {
   immediately      | "as soon as it's downloaded"
