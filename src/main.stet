@@ -1,4 +1,4 @@
-// exposure EXPERIMENTS EVENTS...
+// exposure EXPERIMENTS EVENTS... [--customer ID]
 //
 // Reads the files, and prints the report. Nothing is printed unless all of the input is valid.
 import cli
@@ -7,16 +7,23 @@ import system
 import ./event_log { EventLog }
 import ./events { Customer }
 import ./experiments { Experiment }
-import ./outcomes { rebuild }
+import ./outcomes { Outcome, rebuild }
 import ./report { report }
+import ./timeline { timeline }
 
 // Rebuilds which design each customer really saw. EXPERIMENTS is a JSON file, and EVENTS are CSV
 // files with the columns time, customer, device, event, name and design.
-data Options { experiments: cli.File, events: Files }
+data Options {
+  experiments: cli.File,
+  events: Files,
+  customer: Text?,  // show this customer's exposure periods and actions
+}
 
 type Files = List<cli.File> where it.size > 0
 
-Options is cli.Cli { experiments as "EXPERIMENTS", events as "EVENTS" }
+Options is cli.Cli {
+  experiments as "EXPERIMENTS", events as "EVENTS", customer as "--customer ID"
+}
 
 // The ways that a run can fail. Each one holds the message for the user.
 type Failure = invalid_input(Text) | read_failed(Text) | write_failed(Text)
@@ -49,11 +56,22 @@ fn read_customers(described: [Experiment], files: [cli.File]) -> List<Customer> 
   log.into_customers()
 }
 
+fn render(options: Options, described: [Experiment], customers: [Customer]) -> Text {
+  if options.customer is some(id) {
+    customer = customers.first_where(each => each.id == id)
+      else fail Failure.invalid_input("the logs have no customer \"{id}\"")
+    return described
+      .map(experiment => timeline(experiment, Outcome.new(experiment, customer)))
+      .join("\n")
+  }
+
+  described.map(experiment => report(experiment, rebuild(experiment, customers))).join("\n")
+}
+
 fn run(options: Options) {
   described = read_experiments(options.experiments)
   customers = read_customers(described, options.events)
-  output =
-    described.map(experiment => report(experiment, rebuild(experiment, customers))).join("\n")
+  output = render(options, described, customers)
   io.with_stdout(printer => printer(output)) catch e {
     fail Failure.write_failed("the output is incomplete: {e.text()}")
   }

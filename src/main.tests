@@ -91,6 +91,16 @@ test "a name can't forge a line or send codes to the terminal" with scenarios {
   })
 }
 
+test "--customer shows one customer's periods" with scenarios {
+  with_tool(() => {
+    output = run_command("e.json log.csv --customer bob").stdout
+    expect output.contains("Exposed to classic from 2027-01-04T09:01:00Z to 2027-01-05T09:01:00Z\n")
+    expect output.contains("bob: originally guided") and not output.contains("ann:")
+    expect run_command("e.json log.csv --customer zed")
+      == refused(1, `the logs have no customer "zed"`)
+  })
+}
+
 test "bad input prints no report" with scenarios {
   with_tool(() => {
     write_file("bad.csv", "{header}2027-01-04T08:00:00Z,fay,,assign,transfer-form,bold\n")

@@ -1,11 +1,10 @@
 // The report on one experiment, for people to read.
-import printf
 import unicode
 import ./crossovers { find_crossovers }
 import ./experiments { Design, Experiment }
 import ./outcomes { Outcome, Standing }
 import ./totals { Totals, count_actions }
-import ./wording { explain, summarize, timestamp }
+import ./wording { explain, heading, line, summarize, timestamp }
 
 pub fn report(experiment: Experiment, outcomes: [Outcome]) -> Text {
   var sections: List<Text> = [heading(experiment), totals_section(experiment, outcomes)]
@@ -28,20 +27,6 @@ pub fn report(experiment: Experiment, outcomes: [Outcome]) -> Text {
   )
 
   sections.join("\n")
-}
-
-// Names come from the logs, so they mustn't reach a terminal with control characters in them.
-fn line(text: Str) -> Text { printf.replace_control_chars(text) + "\n" }
-
-fn heading(experiment: Experiment) -> Text {
-  var text =
-    line("== {experiment.name}: {experiment.control} (control) or {experiment.trial} (trial)")
-  text += line("A setting takes effect {experiment.takes_effect.description}.")
-  if experiment.ends is some(end) {
-    text += line("Events from {timestamp(end)} on are left out.")
-  }
-
-  text
 }
 
 fn totals_section(experiment: Experiment, outcomes: [Outcome]) -> Text {

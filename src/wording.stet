@@ -1,9 +1,24 @@
 // The sentences that the reports share.
+import printf
 import time
 import ./crossovers { Crossover }
 import ./experiments { Experiment, Rule }
 import ./outcomes { Outcome }
 import ./replay { Sighting }
+
+// Names come from the logs, so they mustn't reach a terminal with control characters in them.
+pub fn line(text: Str) -> Text { printf.replace_control_chars(text) + "\n" }
+
+pub fn heading(experiment: Experiment) -> Text {
+  var text =
+    line("== {experiment.name}: {experiment.control} (control) or {experiment.trial} (trial)")
+  text += line("A setting takes effect {experiment.takes_effect.description}.")
+  if experiment.ends is some(end) {
+    text += line("Events from {timestamp(end)} on are left out.")
+  }
+
+  text
+}
 
 // RFC 3339 in UTC, with a fraction of a second only if there is one.
 pub fn timestamp(moment: Moment) -> Text { time.format(moment).replace(".000Z", "Z") }
