@@ -15,6 +15,19 @@ pub type Cause =
   | old_setting(assigned: Moment)
   | wrong_download
 
+pub fn Cause.code(self) -> Str {
+  match self {
+    :new_assignment(_) => "new_assignment"
+    :other_device(_) => "other_device"
+    :caught_up => "caught_up"
+    :not_assigned => "not_assigned"
+    :held_back(_) => "held_back"
+    :no_setting => "no_setting"
+    :old_setting(_) => "old_setting"
+    :wrong_download => "wrong_download"
+  }
+}
+
 // `period` is the index of the exposure period that the crossover begins.
 pub data Crossover { period: Size, cause: Cause }
 

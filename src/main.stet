@@ -1,4 +1,4 @@
-// exposure EXPERIMENTS EVENTS... [--customer ID]
+// exposure EXPERIMENTS EVENTS... [--customer ID | --json]
 //
 // Reads the files, and prints the report. Nothing is printed unless all of the input is valid.
 import cli
@@ -7,6 +7,7 @@ import system
 import ./event_log { EventLog }
 import ./events { Customer }
 import ./experiments { Experiment }
+import ./export { export }
 import ./outcomes { Outcome, rebuild }
 import ./report { report }
 import ./timeline { timeline }
@@ -17,7 +18,8 @@ data Options {
   experiments: cli.File,
   events: Files,
   customer: Text?,  // show this customer's exposure periods and actions
-}
+  json: Bool,       // print every customer's results, as a line of JSON for each experiment
+} where customer is none or not json, "--customer and --json can't be used together"
 
 type Files = List<cli.File> where it.size > 0
 
@@ -63,6 +65,10 @@ fn render(options: Options, described: [Experiment], customers: [Customer]) -> T
     return described
       .map(experiment => timeline(experiment, Outcome.new(experiment, customer)))
       .join("\n")
+  }
+
+  if options.json {
+    return described.map(experiment => export(experiment, rebuild(experiment, customers))).join("")
   }
 
   described.map(experiment => report(experiment, rebuild(experiment, customers))).join("\n")

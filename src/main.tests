@@ -1,4 +1,5 @@
 // These tests run the real main on a simulated machine.
+import json
 import server/scenarios { CommandResult, run_command, start_command, write_file }
 import ./samples { header }
 
@@ -98,6 +99,14 @@ test "--customer shows one customer's periods" with scenarios {
     expect output.contains("bob: originally guided") and not output.contains("ann:")
     expect run_command("e.json log.csv --customer zed")
       == refused(1, `the logs have no customer "zed"`)
+  })
+}
+
+test "--json prints a line for each experiment" with scenarios {
+  with_tool(() => {
+    [only] = run_command("e.json log.csv --json").stdout.lines() else panic("expected one line")
+    expect json.parse(only).at("customers").item(3).at("group").text() == "unexposed"
+    expect run_command("e.json log.csv --json --customer bob").exit_code == 2
   })
 }
 
