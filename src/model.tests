@@ -1,0 +1,230 @@
+// Compares the export with a slow model that keeps no state: for each view and action, it searches
+// back through the rows. The model uses none of the program's code.
+import json
+import random
+import ./event_log { EventLog }
+import ./experiments { Experiment, Fallback, Rule }
+import ./export { export }
+import ./outcomes { rebuild }
+import ./samples { form, header, second }
+
+data Row { at: Int, customer: Str, device: Str, event: Str, name: Str, design: Str }
+
+const tie_order = ["assign", "launch", "download", "action", "view"]
+
+// There are few seconds, customers and devices, so that rows often tie and affect each other.
+fn random_row(edit rng: random.Rng) -> Row {
+  event = pick(edit rng, ["assign", "launch", "download", "download", "action", "view", "view"])
+  name = match event {
+    "assign" | "download" => pick(edit rng, ["form", "form", "form", "logo"])
+    "view" => pick(edit rng, ["pay", "review", "pay", "home"])
+    "action" => pick(edit rng, ["send", "cancel", "sign_out"])
+    else => ""
+  }
+
+  design = match event {
+    "assign" => pick(edit rng, ["old", "new"])
+    "download" => pick(edit rng, ["", "", "old", "new"])
+    else => ""
+  }
+
+  at = rng.below(25)
+  customer = pick(edit rng, ["ann", "ann", "ann", "bob"])
+  Row { at, customer, device: pick(edit rng, ["phone", "tablet"]), event, name, design }
+}
+
+fn pick(edit rng: random.Rng, choices: [Str]) -> Str {
+  from choices
+
+  choices[rng.below(choices.size)]
+}
+
+// One customer's rows, in order. Functions take and return positions in it.
+data Model { rows: List<Row>, rule: Rule, fallback: Fallback }
+
+fn Model.last_before(self, end: Int, matches: fn(Int) -> Bool) -> Int? {
+  for i in reverse 0..end {
+    if matches(i) { return i }
+  }
+
+  none
+}
+
+// The designs are "old", "new", or "" for none.
+fn Model.assigned(self, at: Int) -> Str {
+  @rows[..at].last_where(row => row.event == "assign" and row.name == "form")?.design else ""
+}
+
+fn Model.fetched(self, at: Int) -> Str {
+  row = @rows[at]
+  if row.event != "download" or row.name != "form" { return "" }
+  if row.design == "" { @assigned(at) } else { row.design }
+}
+
+fn Model.last_download(self, at: Int) -> Int? {
+  @last_before(at, i => @rows[i].device == @rows[at].device and @fetched(i) != "")
+}
+
+fn Model.is_view(self, at: Int) -> Bool { @rows[at].event == "view" and @rows[at].name != "home" }
+
+fn Model.download_in_effect(self, view: Int) -> Int? {
+  device = @rows[view].device
+  match @rule {
+    :immediately => @last_download(view)
+    :next_launch => @last_download(
+      try @last_before(view, i => @rows[i].event == "launch" and @rows[i].device == device)
+    )
+    :until_first_view => {
+      for i in 0..=view {
+        if @is_view(i) and @rows[i].device == device and @last_download(i) is some(first) {
+          return first
+        }
+      }
+
+      none
+    }
+  }
+}
+
+fn Model.shown(self, at: Int) -> Str {
+  if not @is_view(at) { return "" }
+  if @download_in_effect(at) is some(download) { return @fetched(download) }
+  if @fallback is :control and @assigned(at) != "" { "old" } else { "" }
+}
+
+fn Model.last_sighting(self, at: Int) -> Int? { @last_before(at, i => @shown(i) != "") }
+
+fn Model.last_seen(self, at: Int) -> Str { @shown(@last_sighting(at) else return "") }
+
+// Whether what a cause tells the reader really happened.
+fn Model.bears_out(self, cause: Str, view: Int) -> Bool {
+  assigned = @assigned(view)
+  matches = @shown(view) == assigned
+  differs = assigned != "" and not matches
+  setting = @download_in_effect(view)
+  previous = @last_sighting(view)
+  match cause {
+    "new_assignment" => matches
+      and @last_before(
+        view,
+        i => @assigned(i) != assigned and (@assigned(i) != "" or @shown(i) != ""),
+      ) is not none
+    "other_device" => matches and previous is some(i) and @rows[i].device != @rows[view].device
+    "caught_up" => matches and previous is some(i) and @rows[i].device == @rows[view].device
+    "not_assigned" => assigned == ""
+    "held_back" => differs and @last_download(view) is some(i) and @fetched(i) == assigned
+    "no_setting" => differs and setting is none
+    "old_setting" => differs and setting is some(i) and @fetched(i) == @assigned(i)
+    "wrong_download" => differs and setting is some(i) and @fetched(i) != @assigned(i)
+    else => false
+  }
+}
+
+fn Model.original(self) -> Str {
+  @rows.first_where(row => row.event == "assign" and row.name == "form")?.design else ""
+}
+
+fn Model.sightings(self) -> List<Int> {
+  List.filled_by(@rows.size, i => Int(i)).filter(i => @shown(i) != "")
+}
+
+fn Model.group(self) -> Str {
+  if @original() == "" { return "" }
+  if @sightings().is_empty() { return "unexposed" }
+  if @sightings().any(i => @shown(i) != @original()) { "mixed" } else { "clean" }
+}
+
+fn Model.actions(self) -> List<Text> {
+  var actions = List<Text>()
+  for i, row in @rows {
+    if row.event != "action" or row.name == "sign_out" { continue }
+    placement = if @last_seen(i) != "" {
+      "during"
+    } else if @assigned(i) != "" {
+      "before_exposure"
+    } else {
+      "before_assignment"
+    }
+
+    actions.push("{second(row.at)} {row.name} {placement} {@last_seen(i)}")
+  }
+
+  actions
+}
+
+fn cells(node: json.Node, names: [Str]) -> Text {
+  names.map(name => node.at(name).opt_text() else "").join(" ")
+}
+
+fn expect_same(model: Model, exported: json.Node) {
+  expect cells(exported, ["original", "group"]) == "{model.original()} {model.group()}"
+  sightings = model.sightings()
+  expect exported.at("saw_both").bool()
+    == (Set.of(sightings.map(i => Text(model.shown(i)))).size == 2)
+
+  starts = sightings.filter(i => model.shown(i) != model.last_seen(i))
+  periods = exported.at("periods").items()
+  expect periods.map(period => cells(period, ["start", "design"]))
+    == starts.map(i => "{second(model.rows[i].at)} {model.shown(i)}")
+  expect periods.map(period => period.at("views").int()).sum() == sightings.size
+
+  changes = starts.filter(
+    i => model.last_seen(i) != "" or (model.original() != "" and model.shown(i) != model.original())
+  )
+  crossovers = exported.at("crossovers").items().list()
+  expect crossovers.map(crossover => cells(crossover, ["time", "device"]))
+    == changes.map(i => "{second(model.rows[i].at)} {model.rows[i].device}")
+  for n, view in changes {
+    expect model.bears_out(crossovers[n].at("cause").text(), view)
+  }
+
+  expect exported.at("actions")
+      .items()
+      .map(action => cells(action, ["time", "name", "placement", "design"]))
+    == model.actions()
+}
+
+test "the export matches a slow model" (
+  seed: u64,
+  size: u8,
+  rule: Rule,
+  fallback: Fallback,
+  has_end: Bool,
+) {
+  var rng = random.new(seed), rows = List<Row>()
+  for _ in 0..Int(size) % 20 + rng.below(50) { rows.push(random_row(edit rng)) }
+
+  experiment = Experiment {
+    ..form(rule),
+    without_setting: fallback,
+    ends: if has_end { second(20) } else { none },
+  }
+
+  logo = Experiment { ..form(), name: "logo" }
+  var log = EventLog.new()
+  lines = rows.map(
+    row => "{second(row.at)},{row.customer},{row.device},{row.event},{row.name},{row.design}\n"
+  )
+  log.add_file([logo, experiment], header + lines.join(""))
+  exported = json.parse(export(experiment, rebuild(experiment, log.into_customers())))
+
+  rows.retain(row => not has_end or row.at < 20)
+  rows.sort_by(row => (row.at, tie_order.find(row.event) else panic("that isn't an event")))
+  models = ["ann", "bob"]
+    .map(id => Model { rows: rows.filter(row => row.customer == id), rule, fallback })
+    .filter(model => model.original() != "" or not model.sightings().is_empty())
+
+  customers = exported.at("customers").items().list()
+  expect customers.map(each => cells(each, ["customer"]))
+    == models.map(model => Text(model.rows[0].customer))
+  for n, model in models { expect_same(model, customers[n]) }
+
+  for n, design in ["old", "new"] {
+    totals = exported.at("totals").item(n)
+    assigned = models.filter(model => model.original() == design)
+    expect totals.at("assigned").int() == assigned.size
+    for group in ["clean", "mixed", "unexposed"] {
+      expect totals.at(group).int() == assigned.count(model => model.group() == group)
+    }
+  }
+}
