@@ -1,0 +1,42 @@
+#!/bin/sh
+# Runs a million events through the built program, $PROGRAM: 100,000 ordinary customers, and one who
+# crosses over at each of 100,000 views.
+set -eu
+
+awk 'function row(minute, rest) { printf "2027-01-04T09:%02d:00Z,c%d,%s\n", minute, id, rest }
+BEGIN {
+  print "time,customer,device,event,name,design"
+  for (id = 0; id < 100000; id++) {
+    row(0, ",assign,transfer-form,guided")
+    row(1, "phone,launch,,")
+    row(2, "phone,download,transfer-form,")
+    row(3, "phone,view," (id % 4 == 0 ? "transfer," : "home,"))
+    row(4, "phone,action,transfer_sent,")
+    row(5, "phone,launch,,")
+    row(6, "phone,view," (id % 4 == 3 ? "home," : "transfer,"))
+    row(7, "phone,action,transfer_sent,")
+  }
+
+  print "2027-01-04T09:00:00Z,busy,,assign,transfer-form,classic"
+  print "2027-01-04T09:00:00Z,busy,phone,download,transfer-form,guided"
+  print "2027-01-04T09:01:00Z,busy,phone,launch,,"
+  for (n = 99999; n >= 0; n--) {
+    printf "2027-01-04T10:00:00.%05d0Z,busy,%s,view,transfer,\n", n, n % 2 ? "tablet" n : "phone"
+    printf "2027-01-04T10:00:00.%05d5Z,busy,,action,transfer_sent,\n", n
+  }
+}' > events.csv
+cp "$(dirname "$0")/../example/experiments.json" .
+
+"$PROGRAM" experiments.json events.csv > report
+tr -s ' ' < report > squeezed
+grep -qx 'Total 100,001 50,000 25,001 25,000' squeezed
+grep -qx 'classic mixed 0 0 50,000 50,000' squeezed
+grep -qx 'guided clean 0 50,000 0 50,000' squeezed
+[ "$(grep -c ', mixed, saw both designs$' report)" = 25001 ]
+[ "$(grep -c '^    2027.*Z saw ' report)" = 150000 ]
+
+"$PROGRAM" experiments.json events.csv --customer busy > timeline
+[ "$(grep -c '^Exposed to' timeline)" = 100000 ]
+
+"$PROGRAM" experiments.json events.csv --json > export
+[ "$(tr '{' '\n' < export | grep -c '^"customer":')" = 100001 ]
