@@ -7,8 +7,8 @@
 - **Which assignment counts after a reassignment?** The first. A customer who is moved, and then
   sees only the new design, is mixed under their original one.
 - **What does a device show before it has a setting?** The control, unless the experiment says
-  "neither". Such a view counts only once the customer is assigned, since before then it's ordinary
-  use of the app. A view of a downloaded design always counts.
+  "neither". Such a view counts only once the customer is assigned or has seen a downloaded design,
+  since before then it's ordinary use of the app. A view of a downloaded design always counts.
 - **What happened first, when two events have the same time?** Assignments, then launches, downloads,
   actions and views. So an action isn't credited to a view at the same instant, and a download waits
   for the launch after the one that fetched it. Logs in whole seconds will have more such ties.

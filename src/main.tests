@@ -48,7 +48,7 @@ test "someone who saw both designs with no assignment is listed, outside the tot
         """,
     )
     entry = "no total: 1\n  fay: never assigned, saw both designs\n    2027-01-04T12:00:00Z saw "
-      + "classic: had no assignment, but tablet used its download of 2027-01-04T09:00:00Z\n"
+      + "classic: had no assignment, and tablet used its download of 2027-01-04T09:00:00Z\n"
     expect run_command("e.json log.csv more.csv")
       == printed(example_report.utf8_lossy().replace("no total: 0\n", entry))
   })

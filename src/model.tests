@@ -89,7 +89,9 @@ fn Model.download_in_effect(self, view: Int) -> Int? {
 fn Model.shown(self, at: Int) -> Str {
   if not @is_view(at) { return "" }
   if @download_in_effect(at) is some(download) { return @fetched(download) }
-  if @fallback is :control and @assigned(at) != "" { "old" } else { "" }
+  saw_download =
+    @last_before(at, i => @is_view(i) and @download_in_effect(i) is not none) is not none
+  if @fallback is :control and (@assigned(at) != "" or saw_download) { "old" } else { "" }
 }
 
 fn Model.last_sighting(self, at: Int) -> Int? { @last_before(at, i => @shown(i) != "") }

@@ -108,8 +108,10 @@ pub fn replay(experiment: Experiment, customer: Customer) -> History {
         edit cache = caches.get_or_insert(device, Cache.new())
         design = cache.view(experiment.without_setting) else continue
 
-        // With no assignment and no setting, this is ordinary use of the app.
-        if assignment is none and cache.in_effect is none { continue }
+        // Until the experiment has reached a customer, its built-in design is just the ordinary
+        // app.
+        has_entered = assignment is not none or not history.sightings.is_empty()
+        if cache.in_effect is none and not has_entered { continue }
         history.sightings.push(Sighting { time: event.time, device, design, cache, assignment })
       }
       :action(_) => {}

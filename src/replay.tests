@@ -34,6 +34,10 @@ test "before the assignment, only a downloaded design counts" {
   expect seen("download phone old, view phone, assign new") == "old@2"
 }
 
+test "once a customer has seen a downloaded design, the built-in one counts too" {
+  expect seen("view tablet, download phone new, view phone, view tablet") == "new@3 old@4"
+}
+
 test "an experiment can show neither design without a setting" {
   experiment = Experiment { ..form(), without_setting: :neither }
   expect seen("assign new, view phone, download phone, view phone", experiment) == "new@4"

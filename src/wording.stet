@@ -53,7 +53,7 @@ pub fn explain(experiment: Experiment, outcome: Outcome, crossover: Crossover) -
     :other_device(previous) =>
       "moved from {previous}, which showed {other}, to {device}, which used {source}"
     :caught_up => "{device} caught up with the assignment, using {source}"
-    :not_assigned => "had no assignment, but {device} used {source}"
+    :not_assigned => "had no assignment, and {device} used {source}"
     :held_back(downloaded) => "{device} downloaded {other} at {timestamp(downloaded)}, but {obstacle(experiment.takes_effect)}"
     :no_setting => "was assigned {other}, but {device} had no setting in effect"
     :old_setting(assigned) =>

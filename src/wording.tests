@@ -29,7 +29,7 @@ test "each cause is put into words, with its evidence" {
   expect last_reason("assign new, view phone, download phone, view phone")
     == "phone caught up with the assignment, using its download of :03Z"
   expect last_reason("download phone new, view phone, assign old")
-    == "had no assignment, but phone used its download of :01Z"
+    == "had no assignment, and phone used its download of :01Z"
   expect last_reason("assign new, download phone, view phone", :next_launch)
     == "phone downloaded new at :02Z, but hadn't been launched since"
   expect last_reason(
