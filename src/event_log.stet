@@ -18,6 +18,7 @@ data InvalidRow { reason: Text }
 
 pub type EventLog {
   by_customer: Map<Text, List<Event>> = Map(),
+  pub readonly viewed_screens: Set<Text> = Set(),
   // How many rows were left out, for each experiment that the experiments file doesn't have.
   pub readonly unknown_experiments: Map<Text, Int> = Map(),
 }
@@ -60,6 +61,7 @@ fn EventLog.add_row(edit self, experiments: [Experiment], row: Row) {
   customer = required(row.customer, "customer")
 
   if read_what(experiments, row) is some(what) {
+    if what is :view(_, screen) { @viewed_screens.add(screen) }
     @by_customer.get_or_insert(customer, []).push(Event { time: at, what })
   } else {
     @unknown_experiments.increment(row.name)

@@ -48,6 +48,12 @@ fn read_customers(described: [Experiment], files: [cli.File]) -> List<Customer> 
     }
   }
 
+  warn_of_misspellings(described, log)
+  log.into_customers()
+}
+
+// A name that the files spell differently would otherwise lose exposures without a trace.
+fn warn_of_misspellings(described: [Experiment], log: EventLog) {
   for name, rows in log.unknown_experiments {
     _ = tell(
       0,
@@ -55,7 +61,13 @@ fn read_customers(described: [Experiment], files: [cli.File]) -> List<Customer> 
     )
   }
 
-  log.into_customers()
+  for experiment in described {
+    for screen in experiment.screens {
+      if not log.viewed_screens.has(screen) {
+        _ = tell(0, "the logs have no view of \"{screen}\", a screen of \"{experiment.name}\"")
+      }
+    }
+  }
 }
 
 fn render(options: Options, described: [Experiment], customers: [Customer]) -> Text {

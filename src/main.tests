@@ -77,6 +77,16 @@ test "rows for an unknown experiment are left out with a warning" with scenarios
   })
 }
 
+test "a screen that nobody viewed gets a warning" with scenarios {
+  with_tool(() => {
+    write_file("typo.json", example_experiments.replace(`["transfer"]`, `["transfer", "reveiw"]`))
+    expect run_command("typo.json log.csv") == CommandResult {
+      ..printed(example_report),
+      stderr: "exposure: the logs have no view of \"reveiw\", a screen of \"transfer-form\"\n",
+    }
+  })
+}
+
 test "a name can't forge a line or send codes to the terminal" with scenarios {
   with_tool(() => {
     name = "\"x\n\u{1b}[2Jy\""
