@@ -23,6 +23,10 @@ pub type Outcome {
       index < @periods.size and @periods[index].start() < action.time
     }
   }
+  // Nor is it left out of, or put before, the last exposure that had begun.
+  claim every action in @actions, i in 0..@periods.size {
+    if @periods[i].start() < action.time { action.placement is :during(index) and i <= index }
+  }
 
 pub fn Outcome.new(experiment: Experiment, customer: Customer) -> Outcome {
   // Every exposure begins with a view, so a customer who only downloaded has none.
@@ -104,10 +108,14 @@ pub fn rebuild(experiment: Experiment, customers: [Customer]) -> List<Outcome> {
     }
   }
 
-  customers.filter_map(customer => {
-    outcome = Outcome.new(experiment, customer)
-    if takes_part(outcome) { outcome } else { none }
-  })
+  claim result.size == customers.count(customer => participant(experiment, customer) is not none)
+
+  customers.filter_map(customer => participant(experiment, customer))
+}
+
+fn participant(experiment: Experiment, customer: Customer) -> Outcome? {
+  outcome = Outcome.new(experiment, customer)
+  if takes_part(outcome) { outcome } else { none }
 }
 
 fn takes_part(outcome: Outcome) -> Bool {
