@@ -3,6 +3,7 @@ import json { Json }
 import ./crossovers { find_crossovers }
 import ./experiments { Design, Experiment }
 import ./outcomes { Action, Outcome, Standing }
+import ./periods { period_end }
 import ./totals { Totals }
 import ./wording { explain }
 
@@ -69,7 +70,7 @@ fn customer_record(experiment: Experiment, outcome: Outcome) -> CustomerRecord {
   periods = List.filled_by(outcome.periods.size, index => PeriodRecord {
     design: experiment.design_name(outcome.periods[index].design()),
     start: outcome.periods[index].start(),
-    end: outcome.periods.get(index + 1)?.start() else experiment.ends,
+    end: period_end(outcome.periods, index, experiment.ends),
     views: outcome.periods[index].views,
   })
 

@@ -9,6 +9,11 @@ pub fn Period.design(self) -> Design { @first.design }
 
 pub fn Period.start(self) -> Moment { @first.time }
 
+// The last period lasts as long as the experiment does.
+pub fn period_end(periods: [Period], index: Size, experiment_end: Moment?) -> Moment? {
+  periods.get(index + 1)?.start() else experiment_end
+}
+
 pub spec fn start_in_order(periods: [Period]) -> Bool {
   every i in 0..periods.size, j in i..periods.size { periods[i].start() <= periods[j].start() }
 }

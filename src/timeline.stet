@@ -2,7 +2,7 @@
 import ./crossovers { find_crossovers }
 import ./experiments { Experiment }
 import ./outcomes { Action, Outcome, Placement }
-import ./periods { Period }
+import ./periods { Period, period_end }
 import ./wording { explain, heading, line, summarize, timestamp }
 
 pub fn timeline(experiment: Experiment, outcome: Outcome) -> Text {
@@ -26,7 +26,8 @@ pub fn timeline(experiment: Experiment, outcome: Outcome) -> Text {
   crossovers =
     Map.of(find_crossovers(outcome.original(), outcome.periods), each => (each.period, each))
   for index, period in outcome.periods {
-    text += "\n" + period_lines(experiment, period, outcome.periods.get(index + 1))
+    text += "\n"
+      + period_lines(experiment, period, period_end(outcome.periods, index, experiment.ends))
     if crossovers.get(index) is some(crossover) {
       text += line("  Crossover: {explain(experiment, outcome, crossover)}")
     }
@@ -37,8 +38,8 @@ pub fn timeline(experiment: Experiment, outcome: Outcome) -> Text {
   text
 }
 
-fn period_lines(experiment: Experiment, period: Period, next: read Period?) -> Text {
-  end: Text = if next is some(following) { "to {timestamp(following.start())}" } else { "on" }
+fn period_lines(experiment: Experiment, period: Period, end: Moment?) -> Text {
+  until: Text = if end is some(time) { "to {timestamp(time)}" } else { "on" }
   views = if period.views == 1 {
     "1 view, on {period.first.device}"
   } else {
@@ -47,7 +48,7 @@ fn period_lines(experiment: Experiment, period: Period, next: read Period?) -> T
   }
 
   line(
-    "Exposed to {experiment.design_name(period.design())} from {timestamp(period.start())} {end}"
+    "Exposed to {experiment.design_name(period.design())} from {timestamp(period.start())} {until}"
   ) + line("  {views}")
 }
 

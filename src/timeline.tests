@@ -1,4 +1,4 @@
-import ./samples { customer, form }
+import ./samples { customer, form, second }
 
 test "actions appear inside the periods that they're credited to" {
   script = "send, assign new, cancel, view tablet, download phone, view laptop, send, view phone, "
@@ -30,4 +30,10 @@ test "actions appear inside the periods that they're credited to" {
         :09Z send
 
       """
+}
+
+test "the last period ends with the experiment" {
+  experiment = Experiment { ..form(), ends: second(9) }
+  expect timeline(experiment, Outcome.new(experiment, customer("assign old, view phone")))
+    .contains("Exposed to old from 1970-01-01T00:00:02Z to 1970-01-01T00:00:09Z\n")
 }
