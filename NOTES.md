@@ -23,3 +23,21 @@
 5. A customer stays in the totals of the design that they were first assigned.
 6. A device shows a new setting only when the experiment's rule says that it takes effect.
 7. Every crossover is explained.
+
+## Other rules
+- An exposure period belongs to the customer, and not to a device. It doesn't expire, so an action is
+  credited to the design last seen on any device, however long ago.
+- An action before both the assignment and any exposure is counted as "before assignment". It doesn't
+  put the customer in the list of those who acted before seeing either design.
+- A customer who saw a design but was never assigned is listed separately, and is in no total.
+- A download with a blank design does nothing if the customer isn't assigned yet.
+- Settings never expire. A reinstalled app should have a new device id in the logs.
+- Events of one kind at the same time keep the order in which they were read. Times are compared to
+  the microsecond.
+- Repeating a customer's current assignment changes nothing. Other repeated rows each count, so a log
+  that's given twice doubles its views and actions.
+- Names and ids are case-sensitive. Spaces around a cell, and extra columns, are ignored.
+- One invalid row stops the run, with its file and line, and no report is printed.
+- Rows for an experiment that isn't in the experiments file are left out, with a warning on standard
+  error. An experiment's screen that nobody viewed gets a warning too.
+- Customers are listed in the byte order of their ids, and times are printed in UTC.
