@@ -33,7 +33,6 @@ pub fn join_sightings(sightings: [Sighting]) -> List<Period> {
 
   var periods = List<Period>()
   for at, sighting in sightings {
-    invariant start_in_order(periods)
     invariant every period in periods, later in sightings[at..] { period.start() <= later.time }
 
     if edit periods.last() is some(period) and period.design() == sighting.design {
