@@ -5,14 +5,15 @@ import random
 import ./event_log { EventLog }
 import ./experiments { Experiment, Fallback, Rule }
 import ./export { export }
-import ./outcomes { rebuild }
+import ./outcomes { Outcome, rebuild }
 import ./samples { form, header, second }
 
-data Row { at: Int, customer: Str, device: Str, event: Str, name: Str, design: Str }
+pub data Row { at: Int, customer: Str, device: Str, event: Str, name: Str, design: Str }
 
 const tie_order = ["assign", "launch", "download", "action", "view"]
 
-// There are few seconds, customers and devices, so that rows often tie and affect each other.
+// There are few seconds, customers and devices, so that rows often tie and affect each other. Cy
+// has the fewest rows, and so is often unexposed or unassigned.
 fn random_row(edit rng: random.Rng) -> Row {
   event = pick(edit rng, ["assign", "launch", "download", "download", "action", "view", "view"])
   name = match event {
@@ -29,7 +30,7 @@ fn random_row(edit rng: random.Rng) -> Row {
   }
 
   at = rng.below(25)
-  customer = pick(edit rng, ["ann", "ann", "ann", "bob"])
+  customer = pick(edit rng, ["ann", "ann", "ann", "ann", "ann", "ann", "bob", "bob", "cy"])
   Row { at, customer, device: pick(edit rng, ["phone", "tablet"]), event, name, design }
 }
 
@@ -40,7 +41,7 @@ fn pick(edit rng: random.Rng, choices: [Str]) -> Str {
 }
 
 // One customer's rows, in order. Functions take and return positions in it.
-data Model { rows: List<Row>, rule: Rule, fallback: Fallback }
+pub data Model { rows: List<Row>, rule: Rule, fallback: Fallback }
 
 fn Model.last_before(self, end: Int, matches: fn(Int) -> Bool) -> Int? {
   for i in reverse 0..end {
@@ -154,6 +155,59 @@ fn Model.actions(self) -> List<Text> {
   actions
 }
 
+pub data Terms { rule: Rule, fallback: Fallback, has_end: Bool }
+
+// A random log, and the terms of the experiment that it's replayed under.
+pub data Sample { rows: List<Row>, terms: Terms }
+
+pub fn Sample.new(seed: u64, size: u8, terms: Terms) -> Sample {
+  var rng = random.new(seed), rows = List<Row>()
+  for _ in 0..Int(size) % 20 + rng.below(60) { rows.push(random_row(edit rng)) }
+  Sample { rows, terms }
+}
+
+pub fn Sample.experiment(self) -> Experiment {
+  Experiment {
+    ..form(@terms.rule),
+    without_setting: @terms.fallback,
+    ends: if @terms.has_end { second(20) } else { none },
+  }
+}
+
+// The log as CSV files, most of which have rows for the same customers.
+pub fn Sample.files(self) -> List<Text> {
+  lines = @rows.map(
+    row => "{second(row.at)},{row.customer},{row.device},{row.event},{row.name},{row.design}\n"
+  )
+  lines.chunks(15).map(chunk => header + chunk.join(""))
+}
+
+// What the program makes of the log.
+pub fn Sample.outcomes(self) -> List<Outcome> {
+  var log = EventLog.new()
+  for file in @files() {
+    log.add_file([Experiment { ..form(), name: "logo" }, @experiment()], file)
+  }
+
+  rebuild(@experiment(), log.into_customers())
+}
+
+pub fn Sample.model(self, customer: Str) -> Model {
+  from self
+
+  rows = @rows
+    .filter(row => row.customer == customer and (not @terms.has_end or row.at < 20))
+    .sorted_by(row => (row.at, tie_order.find(row.event) else panic("that isn't an event")))
+  Model { rows, rule: @terms.rule, fallback: @terms.fallback }
+}
+
+// The customers who belong in the results.
+pub fn Sample.models(self) -> List<Model> {
+  ["ann", "bob", "cy"]
+    .map(id => @model(id))
+    .filter(model => model.original() != "" or not model.sightings().is_empty())
+}
+
 fn cells(node: json.Node, names: [Str]) -> Text {
   names.map(name => node.at(name).opt_text() else "").join(" ")
 }
@@ -186,35 +240,10 @@ fn expect_same(model: Model, exported: json.Node) {
     == model.actions()
 }
 
-test "the export matches a slow model" (
-  seed: u64,
-  size: u8,
-  rule: Rule,
-  fallback: Fallback,
-  has_end: Bool,
-) {
-  var rng = random.new(seed), rows = List<Row>()
-  for _ in 0..Int(size) % 20 + rng.below(50) { rows.push(random_row(edit rng)) }
-
-  experiment = Experiment {
-    ..form(rule),
-    without_setting: fallback,
-    ends: if has_end { second(20) } else { none },
-  }
-
-  logo = Experiment { ..form(), name: "logo" }
-  var log = EventLog.new()
-  lines = rows.map(
-    row => "{second(row.at)},{row.customer},{row.device},{row.event},{row.name},{row.design}\n"
-  )
-  log.add_file([logo, experiment], header + lines.join(""))
-  exported = json.parse(export(experiment, rebuild(experiment, log.into_customers())))
-
-  rows.retain(row => not has_end or row.at < 20)
-  rows.sort_by(row => (row.at, tie_order.find(row.event) else panic("that isn't an event")))
-  models = ["ann", "bob"]
-    .map(id => Model { rows: rows.filter(row => row.customer == id), rule, fallback })
-    .filter(model => model.original() != "" or not model.sightings().is_empty())
+test "the export matches a slow model" (seed: u64, size: u8, terms: Terms) {
+  sample = Sample.new(seed, size, terms)
+  exported = json.parse(export(sample.experiment(), sample.outcomes()))
+  models = sample.models()
 
   customers = exported.at("customers").items().list()
   expect customers.map(each => cells(each, ["customer"]))
