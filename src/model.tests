@@ -1,5 +1,6 @@
-// Compares the export with a slow model that keeps no state: for each view and action, it searches
-// back through the rows. The model uses none of the program's code.
+// A slow model that keeps no state: for each view and action, it searches back through the rows.
+// The model uses none of the program's code. It's compared with the export here, and with what
+// people read in model_text.tests.
 import json
 import random
 import ./event_log { EventLog }
@@ -43,7 +44,7 @@ fn pick(edit rng: random.Rng, choices: [Str]) -> Str {
 // One customer's rows, in order. Functions take and return positions in it.
 pub data Model { rows: List<Row>, rule: Rule, fallback: Fallback }
 
-fn Model.last_before(self, end: Int, matches: fn(Int) -> Bool) -> Int? {
+pub fn Model.last_before(self, end: Int, matches: fn(Int) -> Bool) -> Int? {
   for i in reverse 0..end {
     if matches(i) { return i }
   }
@@ -52,23 +53,23 @@ fn Model.last_before(self, end: Int, matches: fn(Int) -> Bool) -> Int? {
 }
 
 // The designs are "old", "new", or "" for none.
-fn Model.assigned(self, at: Int) -> Str {
+pub fn Model.assigned(self, at: Int) -> Str {
   @rows[..at].last_where(row => row.event == "assign" and row.name == "form")?.design else ""
 }
 
-fn Model.fetched(self, at: Int) -> Str {
+pub fn Model.fetched(self, at: Int) -> Str {
   row = @rows[at]
   if row.event != "download" or row.name != "form" { return "" }
   if row.design == "" { @assigned(at) } else { row.design }
 }
 
-fn Model.last_download(self, at: Int) -> Int? {
+pub fn Model.last_download(self, at: Int) -> Int? {
   @last_before(at, i => @rows[i].device == @rows[at].device and @fetched(i) != "")
 }
 
 fn Model.is_view(self, at: Int) -> Bool { @rows[at].event == "view" and @rows[at].name != "home" }
 
-fn Model.download_in_effect(self, view: Int) -> Int? {
+pub fn Model.download_in_effect(self, view: Int) -> Int? {
   device = @rows[view].device
   match @rule {
     :immediately => @last_download(view)
@@ -87,7 +88,7 @@ fn Model.download_in_effect(self, view: Int) -> Int? {
   }
 }
 
-fn Model.shown(self, at: Int) -> Str {
+pub fn Model.shown(self, at: Int) -> Str {
   if not @is_view(at) { return "" }
   if @download_in_effect(at) is some(download) { return @fetched(download) }
   saw_download =
@@ -95,9 +96,9 @@ fn Model.shown(self, at: Int) -> Str {
   if @fallback is :control and (@assigned(at) != "" or saw_download) { "old" } else { "" }
 }
 
-fn Model.last_sighting(self, at: Int) -> Int? { @last_before(at, i => @shown(i) != "") }
+pub fn Model.last_sighting(self, at: Int) -> Int? { @last_before(at, i => @shown(i) != "") }
 
-fn Model.last_seen(self, at: Int) -> Str { @shown(@last_sighting(at) else return "") }
+pub fn Model.last_seen(self, at: Int) -> Str { @shown(@last_sighting(at) else return "") }
 
 // Whether what a cause tells the reader really happened.
 fn Model.bears_out(self, cause: Str, view: Int) -> Bool {
@@ -123,36 +124,60 @@ fn Model.bears_out(self, cause: Str, view: Int) -> Bool {
   }
 }
 
-fn Model.original(self) -> Str {
+pub fn Model.original(self) -> Str {
   @rows.first_where(row => row.event == "assign" and row.name == "form")?.design else ""
 }
 
-fn Model.sightings(self) -> List<Int> {
-  List.filled_by(@rows.size, i => Int(i)).filter(i => @shown(i) != "")
-}
+pub fn Model.sightings(self) -> List<Int> { @positions(i => @shown(i) != "") }
 
-fn Model.group(self) -> Str {
+pub fn Model.group(self) -> Str {
   if @original() == "" { return "" }
   if @sightings().is_empty() { return "unexposed" }
   if @sightings().any(i => @shown(i) != @original()) { "mixed" } else { "clean" }
 }
 
-fn Model.actions(self) -> List<Text> {
-  var actions = List<Text>()
-  for i, row in @rows {
-    if row.event != "action" or row.name == "sign_out" { continue }
-    placement = if @last_seen(i) != "" {
-      "during"
-    } else if @assigned(i) != "" {
-      "before_exposure"
-    } else {
-      "before_assignment"
-    }
+pub fn Model.positions(self, matches: fn(Int) -> Bool) -> List<Int> {
+  List.filled_by(@rows.size, i => Int(i)).filter(matches)
+}
 
-    actions.push("{second(row.at)} {row.name} {placement} {@last_seen(i)}")
+pub fn Model.saw_both(self) -> Bool {
+  ["old", "new"].all(design => @sightings().any(i => @shown(i) == design))
+}
+
+pub fn Model.has_downloaded(self) -> Bool { not @positions(i => @fetched(i) != "").is_empty() }
+
+// The assignments that changed something.
+pub fn Model.assignments(self) -> List<Int> { @positions(i => @assigned(i + 1) != @assigned(i)) }
+
+pub fn Model.period_starts(self) -> List<Int> {
+  @sightings().filter(i => @shown(i) != @last_seen(i))
+}
+
+pub fn Model.crossovers(self) -> List<Int> {
+  @period_starts()
+    .filter(i => @last_seen(i) != "" or (@original() != "" and @shown(i) != @original()))
+}
+
+// Where several causes are borne out, this is the one that's given.
+pub fn Model.cause(self, view: Int) -> Str {
+  if @assigned(view) != @shown(view) {
+    return ["not_assigned", "held_back", "no_setting", "old_setting", "wrong_download"].first_where(
+      cause => @bears_out(cause, view)
+    ) else panic("no cause fits")
   }
 
-  actions
+  previous_start = @period_starts().last_where(i => i < view) else return "new_assignment"
+  if @assigned(previous_start) != @assigned(view) { return "new_assignment" }
+  if @bears_out("caught_up", view) { "caught_up" } else { "other_device" }
+}
+
+pub fn Model.actions(self) -> List<Int> {
+  @positions(i => @rows[i].event == "action" and @rows[i].name != "sign_out")
+}
+
+pub fn Model.placement(self, action: Int) -> Str {
+  if @last_seen(action) != "" { return "during" }
+  if @assigned(action) != "" { "before_exposure" } else { "before_assignment" }
 }
 
 pub data Terms { rule: Rule, fallback: Fallback, has_end: Bool }
@@ -214,30 +239,28 @@ fn cells(node: json.Node, names: [Str]) -> Text {
 
 fn expect_same(model: Model, exported: json.Node) {
   expect cells(exported, ["original", "group"]) == "{model.original()} {model.group()}"
-  sightings = model.sightings()
-  expect exported.at("saw_both").bool()
-    == (Set.of(sightings.map(i => Text(model.shown(i)))).size == 2)
+  expect exported.at("saw_both").bool() == model.saw_both()
 
-  starts = sightings.filter(i => model.shown(i) != model.last_seen(i))
   periods = exported.at("periods").items()
   expect periods.map(period => cells(period, ["start", "design"]))
-    == starts.map(i => "{second(model.rows[i].at)} {model.shown(i)}")
-  expect periods.map(period => period.at("views").int()).sum() == sightings.size
+    == model.period_starts().map(i => "{second(model.rows[i].at)} {model.shown(i)}")
+  expect periods.map(period => period.at("views").int()).sum() == model.sightings().size
 
-  changes = starts.filter(
-    i => model.last_seen(i) != "" or (model.original() != "" and model.shown(i) != model.original())
-  )
+  changes = model.crossovers()
   crossovers = exported.at("crossovers").items().list()
   expect crossovers.map(crossover => cells(crossover, ["time", "device"]))
     == changes.map(i => "{second(model.rows[i].at)} {model.rows[i].device}")
   for n, view in changes {
     expect model.bears_out(crossovers[n].at("cause").text(), view)
+    expect crossovers[n].at("cause").text() == model.cause(view)
   }
 
   expect exported.at("actions")
       .items()
       .map(action => cells(action, ["time", "name", "placement", "design"]))
-    == model.actions()
+    == model.actions().map(i => {
+      "{second(model.rows[i].at)} {model.rows[i].name} {model.placement(i)} {model.last_seen(i)}"
+    })
 }
 
 test "the export matches a slow model" (seed: u64, size: u8, terms: Terms) {
