@@ -4,6 +4,7 @@
 import json
 import random
 import ./event_log { EventLog }
+import ./events { Customer }
 import ./experiments { Experiment, Fallback, Rule }
 import ./export { export }
 import ./outcomes { Outcome, rebuild }
@@ -208,14 +209,16 @@ pub fn Sample.files(self) -> List<Text> {
 }
 
 // What the program makes of the log.
-pub fn Sample.outcomes(self) -> List<Outcome> {
+pub fn Sample.customers(self) -> List<Customer> {
   var log = EventLog.new()
   for file in @files() {
     log.add_file([Experiment { ..form(), name: "logo" }, @experiment()], file)
   }
 
-  rebuild(@experiment(), log.into_customers())
+  log.into_customers()
 }
+
+pub fn Sample.outcomes(self) -> List<Outcome> { rebuild(@experiment(), @customers()) }
 
 pub fn Sample.model(self, customer: Str) -> Model {
   from self

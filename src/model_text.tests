@@ -2,7 +2,9 @@
 // byte.
 import unicode
 import ./model { Model, Sample, Terms }
+import ./outcomes { Outcome }
 import ./report { report }
+import ./timeline { timeline }
 
 const designs = ["old", "new"]
 const groups = ["clean", "mixed", "unexposed"]
@@ -173,7 +175,67 @@ pub fn expected_report(sample: Sample) -> Text {
   ].join("\n")
 }
 
+fn action_lines(model: Model, actions: [Int]) -> Text {
+  actions.map(i => "  {when(model, i)} {model.rows[i].name}\n").join("")
+}
+
+// `next` is the view that begins the next period, if there is one.
+fn period_lines(model: Model, terms: Terms, start: Int, next: Int?) -> Text {
+  until: Text = if next is not none {
+    "to {when(model, next)}"
+  } else if terms.has_end {
+    "to 1970-01-01T00:00:20Z"
+  } else {
+    "on"
+  }
+
+  end = next else model.rows.size
+  views = model.sightings().filter(i => start <= i < end)
+  last = views[views.size - 1]
+  var text = "\nExposed to {model.shown(start)} from {when(model, start)} {until}\n"
+  text += if views.size == 1 {
+    "  1 view, on {model.rows[start].device}\n"
+  } else {
+    "  {views.size} views, the first on {model.rows[start].device} "
+      + "and the last on {model.rows[last].device} at {when(model, last)}\n"
+  }
+
+  if model.crossovers().has(start) { text += "  Crossover: {explanation(model, start)}\n" }
+  text + action_lines(model, model.actions().filter(i => start < i < end))
+}
+
+pub fn expected_timeline(sample: Sample, customer: Str) -> Text {
+  model = sample.model(customer)
+  var text = "{heading(sample.terms)}\n{customer}: {summary(model)}\n"
+  for i in model.assignments() {
+    text += "  {when(model, i)} assigned {model.rows[i].design}\n"
+  }
+
+  for (placement, title) in [
+    ("before_assignment", "Before any assignment"),
+    ("before_exposure", "Before seeing either design"),
+  ] {
+    actions = model.actions().filter(i => model.placement(i) == placement)
+    if not actions.is_empty() { text += "\n{title}\n{action_lines(model, actions)}" }
+  }
+
+  starts = model.period_starts()
+  for n, start in starts {
+    text += period_lines(model, sample.terms, start, starts.get(n + 1))
+  }
+
+  text
+}
+
 test "the report matches a slow model" (seed: u64, size: u8, terms: Terms) {
   sample = Sample.new(seed, size, terms)
   expect report(sample.experiment(), sample.outcomes()) == expected_report(sample)
+}
+
+test "each customer's timeline matches a slow model" (seed: u64, size: u8, terms: Terms) {
+  sample = Sample.new(seed, size, terms)
+  for customer in sample.customers() {
+    expect timeline(sample.experiment(), Outcome.new(sample.experiment(), customer))
+      == expected_timeline(sample, customer.id)
+  }
 }
