@@ -1,6 +1,8 @@
 // These tests run the real main on a simulated machine.
 import json
 import server/scenarios { CommandResult, run_command, start_command, write_file }
+import ./model { Sample, Terms }
+import ./model_text { expected_report, expected_timeline }
 import ./samples { header }
 
 const example_experiments: [u8] = embed "../example/experiments.json"
@@ -30,6 +32,39 @@ test "the rows can be in any order, and in several files" with scenarios {
     write_file("views.csv", header + rows.filter(row => row.contains(",view,")).join(""))
     write_file("rest.csv", header + rows.filter(row => not row.contains(",view,")).join(""))
     expect run_command("e.json views.csv rest.csv") == printed(example_report)
+  })
+}
+
+test "the command prints what a slow model does, for each of two experiments" (
+  seed: u64,
+  size: u8,
+  terms: Terms,
+) with scenarios {
+  sample = Sample.new(seed, size, terms)
+  with_tool(() => {
+    // The logo comes first, and has the same screens, so it mustn't use up the form's events.
+    logo = Experiment { ..sample.experiment(), name: "logo" }
+    write_file("two.json", json.encode([logo, sample.experiment()]))
+    write_file("empty.csv", header)
+    var command = "two.json empty.csv"
+    for n, file in sample.files() {
+      write_file("{n}.csv", file)
+      command += " {n}.csv"
+    }
+
+    for_logo = sample.with_experiments_swapped()
+    expect run_command(command).stdout
+      == expected_report(for_logo).replace("== form", "== logo") + "\n" + expected_report(sample)
+    expect run_command("{command} --json").stdout
+      == export(for_logo.experiment(), for_logo.outcomes()).replace(`"form"`, `"logo"`)
+        + export(sample.experiment(), sample.outcomes())
+
+    if sample.rows.first()?.customer is some(id) {
+      expect run_command("{command} --customer {id}").stdout
+        == expected_timeline(for_logo, id).replace("== form", "== logo")
+          + "\n"
+          + expected_timeline(sample, id)
+    }
   })
 }
 

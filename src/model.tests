@@ -200,6 +200,19 @@ pub fn Sample.experiment(self) -> Experiment {
   }
 }
 
+// The model only follows the form, so this is how to ask it about the logo.
+pub fn Sample.with_experiments_swapped(self) -> Sample {
+  from self
+
+  rows = @rows.map(row => match row.name {
+    "form" => Row { ..row, name: "logo" }
+    "logo" => Row { ..row, name: "form" }
+    else => row
+  })
+
+  Sample { rows, terms: @terms }
+}
+
 // The log as CSV files, most of which have rows for the same customers.
 pub fn Sample.files(self) -> List<Text> {
   lines = @rows.map(
