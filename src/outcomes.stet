@@ -2,7 +2,8 @@
 import ./events { Customer, Event }
 import ./experiments { Design, Experiment }
 import ./periods { Period, join_sightings, period_before, start_in_order }
-import ./replay { Assignment, comes_from, is_original, is_view_in, replay }
+import ./replay { Assignment, comes_from, is_original, replay }
+import ./rules { is_view_in }
 
 pub type Standing = clean | mixed | unexposed
 

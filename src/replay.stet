@@ -2,6 +2,7 @@
 import ./cache { Cache, Setting }
 import ./events { Customer, Event }
 import ./experiments { Design, Experiment }
+import ./rules { Seen, is_assignment_in, is_view_in }
 
 pub data Assignment { time: Moment, design: Design }
 
@@ -20,18 +21,6 @@ pub data History {
   assignments: List<Assignment> = [],
   sightings: List<Sighting> = [],
   has_downloaded: Bool = false,
-}
-
-pub spec fn is_view_in(experiment: Experiment, event: Event) -> Bool {
-  event.what is :view(_, screen)
-    and experiment.has_screen(screen)
-    and not experiment.has_ended(event.time)
-}
-
-pub spec fn is_assignment_in(experiment: Experiment, event: Event) -> Bool {
-  event.what is :assign(name, _)
-    and name == experiment.name
-    and not experiment.has_ended(event.time)
 }
 
 pub spec fn comes_from(sighting: Sighting, event: Event) -> Bool {
@@ -54,11 +43,39 @@ pub spec fn in_time_order(sightings: [Sighting]) -> Bool {
   every i in 0..sightings.size, j in i..sightings.size { sightings[i].time <= sightings[j].time }
 }
 
+pub spec fn as_seen(sighting: Sighting) -> Seen {
+  Seen { time: sighting.time, device: sighting.device, design: sighting.design }
+}
+
+// Says that the cache holds what the rules give this device, after these events.
+spec fn is_cache_of(experiment: Experiment, events: [Event], device: Text, cache: Cache?) -> Bool {
+  cache?.latest == rules.last_download(experiment, events, device)
+    and cache?.in_effect == rules.in_effect(experiment, events, device)
+    and (experiment.takes_effect is not :until_first_view
+      or (cache?.has_shown_setting == true)
+        == (rules.first_viewed_with(experiment, events, device) is not none))
+}
+
 pub fn replay(experiment: Experiment, customer: Customer) -> History {
+  // The sightings are the views that showed a design: each once, in order, and with that design.
+  claim result.sightings.map(as_seen) == rules.all_seen(experiment, customer.events)
+
   // Only a view of one of the experiment's screens counts as seeing a design.
   claim every sighting in result.sightings {
     any event in customer.events {
       is_view_in(experiment, event) and comes_from(sighting, event)
+    }
+  }
+
+  // No view of a downloaded design is missed, whether or not the customer is assigned, and whatever
+  // devices fall back on.
+  claim every i, event in customer.events {
+    if is_view_in(experiment, event)
+        and event.what is :view(device, _)
+        and rules.in_effect(experiment, customer.events[..i], device) is some(setting) {
+      any sighting in result.sightings {
+        comes_from(sighting, event) and sighting.design == setting.design
+      }
     }
   }
 
@@ -77,6 +94,15 @@ pub fn replay(experiment: Experiment, customer: Customer) -> History {
 
   var history = History {}, caches = Map<Text, Cache>()
   for at, event in customer.events {
+    invariant history.assignments.last()?.design
+      == rules.assigned(experiment, customer.events[..at])
+    invariant every device: Text {
+      is_cache_of(experiment, customer.events[..at], device, caches.get(device))
+    }
+
+    invariant history.sightings.map(as_seen) == rules.all_seen(experiment, customer.events[..at])
+    invariant (history.assignments.size > 0 or history.sightings.size > 0)
+      == (history.assignments.size > 0 or rules.saw_download(experiment, customer.events[..at]))
     invariant in_time_order(history.sightings)
     invariant every sighting in history.sightings, later in customer.events[at..] {
       sighting.time <= later.time

@@ -1,0 +1,114 @@
+// What each view showed, by the experiment's rules. Only claims use these. They look back through
+// one customer's events and keep no cache, so that a slip in the replay can't also be a slip here.
+import ./cache { Setting }
+import ./events { Event }
+import ./experiments { Design, Experiment }
+
+pub spec fn is_running(experiment: Experiment, time: Moment) -> Bool {
+  if experiment.ends is some(end) { time < end } else { true }
+}
+
+pub spec fn is_view_in(experiment: Experiment, event: Event) -> Bool {
+  event.what is :view(_, screen)
+    and experiment.screens.any(name => name == screen)
+    and is_running(experiment, event.time)
+}
+
+pub spec fn is_assignment_in(experiment: Experiment, event: Event) -> Bool {
+  event.what is :assign(name, _) and name == experiment.name and is_running(experiment, event.time)
+}
+
+pub spec fn is_on(device: Text, event: Event) -> Bool {
+  match event.what {
+    :launch(other) | :download(other, _, _) | :view(other, _) => other == device
+    :assign(_, _) | :action(_) => false
+  }
+}
+
+// The customer's assignment, after these events.
+pub spec fn assigned(experiment: Experiment, events: [Event]) -> Design? {
+  last = events.last() else return none
+  if is_assignment_in(experiment, last) and last.what is :assign(_, design) { return design }
+  assigned(experiment, events[..events.size - 1])
+}
+
+// The last setting that the device downloaded. A blank download fetches the assignment, if any.
+pub spec fn last_download(experiment: Experiment, events: [Event], device: Text) -> Setting? {
+  last = events.last() else return none
+  earlier = events[..events.size - 1]
+  assignment = assigned(experiment, earlier)
+  if is_on(device, last)
+      and is_running(experiment, last.time)
+      and last.what is :download(_, name, given)
+      and name == experiment.name
+      and (given else assignment) is some(design) {
+    return Setting { design, downloaded: last.time, was_assigned: assignment == design }
+  }
+
+  last_download(experiment, earlier, device)
+}
+
+// The last setting that the device downloaded before its last launch.
+pub spec fn launched_with(experiment: Experiment, events: [Event], device: Text) -> Setting? {
+  last = events.last() else return none
+  earlier = events[..events.size - 1]
+  if is_on(device, last) and last.what is :launch(_) and is_running(experiment, last.time) {
+    return last_download(experiment, earlier, device)
+  }
+
+  launched_with(experiment, earlier, device)
+}
+
+// The device's last download, as of its first view that had one.
+pub spec fn first_viewed_with(experiment: Experiment, events: [Event], device: Text) -> Setting? {
+  last = events.last() else return none
+  earlier = events[..events.size - 1]
+  if first_viewed_with(experiment, earlier, device) is some(setting) { return setting }
+  if is_on(device, last) and is_view_in(experiment, last) {
+    return last_download(experiment, earlier, device)
+  }
+
+  none
+}
+
+// The setting that decides what the device shows, after these events.
+pub spec fn in_effect(experiment: Experiment, events: [Event], device: Text) -> Setting? {
+  match experiment.takes_effect {
+    :immediately => last_download(experiment, events, device)
+    :next_launch => launched_with(experiment, events, device)
+    :until_first_view =>
+      first_viewed_with(experiment, events, device) else last_download(experiment, events, device)
+  }
+}
+
+// Whether the customer has seen a downloaded design, on any device.
+pub spec fn saw_download(experiment: Experiment, events: [Event]) -> Bool {
+  last = events.last() else return false
+  earlier = events[..events.size - 1]
+  saw_download(experiment, earlier)
+    or (is_view_in(experiment, last)
+      and last.what is :view(device, _)
+      and in_effect(experiment, earlier, device) is not none)
+}
+
+// The design that `event` showed, if it's a view that counts as seeing one.
+pub spec fn shown(experiment: Experiment, earlier: [Event], event: Event) -> Design? {
+  :view(device, _) = event.what else return none
+  if not is_view_in(experiment, event) { return none }
+  if in_effect(experiment, earlier, device) is some(setting) { return setting.design }
+  has_entered = assigned(experiment, earlier) is not none or saw_download(experiment, earlier)
+  if experiment.without_setting is :control and has_entered { :control } else { none }
+}
+
+pub spec data Seen { time: Moment, device: Text, design: Design }
+
+// Each view that showed a design, in order.
+pub spec fn all_seen(experiment: Experiment, events: [Event]) -> [Seen] {
+  last = events.last() else return []
+  earlier = events[..events.size - 1]
+  if shown(experiment, earlier, last) is some(design) and last.what is :view(device, _) {
+    return all_seen(experiment, earlier) + [Seen { time: last.time, device, design }]
+  }
+
+  all_seen(experiment, earlier)
+}
