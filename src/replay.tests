@@ -24,6 +24,18 @@ test "each device has its own settings and launches" {
   expect seen(script, form(:next_launch)) == "old@5 new@6"
 }
 
+test "another device's events leave a device's settings alone" {
+  others = "download tablet old, launch tablet, view tablet, download tablet old"
+  script = "download phone new, launch phone, {others}, view phone"
+  expect seen(script, form(each(Rule.all))) == "old@5 new@7"
+
+  // The tablet's view doesn't stop the phone from taking a later setting.
+  expect seen(
+    "download phone old, {others}, download phone new, view phone",
+    form(:until_first_view),
+  ) == "old@4 new@7"
+}
+
 test "a download waits for the launch after the one that fetched it" {
   script = "assign new, download phone, +launch phone, view phone, launch phone, +view phone"
   expect seen(script, form(:next_launch)) == "old@3 new@4"

@@ -112,3 +112,29 @@ pub spec fn all_seen(experiment: Experiment, events: [Event]) -> [Seen] {
 
   all_seen(experiment, earlier)
 }
+
+// The events that may affect a device: its own, and the assignments that its blank downloads fetch.
+pub spec fn own_events(events: [Event], device: Text) -> [Event] {
+  events.filter(event => is_on(device, event) or event.what is :assign(_, _))
+}
+
+// Nothing that happens on another device changes what this one has downloaded, or has in effect.
+pub proof fn other_devices_are_ignored(experiment: Experiment, events: [Event], device: Text) {
+  spec own = own_events(events, device)
+  claim last_download(experiment, events, device) == last_download(experiment, own, device)
+  claim in_effect(experiment, events, device) == in_effect(experiment, own, device)
+
+  same_without_others(experiment, events, device)
+}
+
+proof fn same_without_others(experiment: Experiment, events: [Event], device: Text) {
+  spec own = own_events(events, device)
+  claim assigned(experiment, events) == assigned(experiment, own)
+    and last_download(experiment, events, device) == last_download(experiment, own, device)
+    and launched_with(experiment, events, device) == launched_with(experiment, own, device)
+    and first_viewed_with(experiment, events, device) == first_viewed_with(experiment, own, device)
+
+  if events.size > 0 {
+    same_without_others(experiment, events[..events.size - 1], device)
+  }
+}
