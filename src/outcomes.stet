@@ -39,6 +39,12 @@ pub fn Outcome.new(experiment: Experiment, customer: Customer) -> Outcome {
 
   claim every sighting in replay(experiment, customer).sightings { result.saw(sighting.design) }
   claim is_original(experiment, customer.events, result.assignments.first())
+  claim result.customer == customer.id
+
+  // They count as having seen just the designs that their views showed.
+  claim every design: Design {
+    result.saw(design) == rules.saw(experiment, customer.events, design)
+  }
 
   history = replay(experiment, customer)
   periods = join_sightings(history.sightings)
@@ -109,12 +115,33 @@ pub fn rebuild(experiment: Experiment, customers: [Customer]) -> List<Outcome> {
     }
   }
 
+  // Someone who saw both designs is never dropped, and never passes for clean or unexposed.
+  claim every customer in customers {
+    if rules.saw(experiment, customer.events, :control)
+        and rules.saw(experiment, customer.events, :trial) {
+      any outcome in result {
+        outcome.customer == customer.id
+          and outcome.saw_both()
+          and (outcome.standing() == :mixed or not rules.is_assigned(experiment, customer.events))
+      }
+    }
+  }
+
+  // The results have those customers once each, and nobody else.
+  claim result.map(outcome => outcome.customer)
+    == customers
+      .filter(customer => rules.takes_part(experiment, customer.events))
+      .map(customer => customer.id)
+
   claim result.size == customers.count(customer => participant(experiment, customer) is not none)
 
   customers.filter_map(customer => participant(experiment, customer))
 }
 
 fn participant(experiment: Experiment, customer: Customer) -> Outcome? {
+  claim (result is not none) == rules.takes_part(experiment, customer.events)
+  claim if result is some(outcome) { outcome.customer == customer.id }
+
   outcome = Outcome.new(experiment, customer)
   if takes_part(outcome) { outcome } else { none }
 }

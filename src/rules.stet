@@ -113,6 +113,19 @@ pub spec fn all_seen(experiment: Experiment, events: [Event]) -> [Seen] {
   all_seen(experiment, earlier)
 }
 
+pub spec fn saw(experiment: Experiment, events: [Event], design: Design) -> Bool {
+  all_seen(experiment, events).any(seen => seen.design == design)
+}
+
+pub spec fn is_assigned(experiment: Experiment, events: [Event]) -> Bool {
+  events.any(event => is_assignment_in(experiment, event))
+}
+
+// Whether the customer belongs in the results.
+pub spec fn takes_part(experiment: Experiment, events: [Event]) -> Bool {
+  is_assigned(experiment, events) or all_seen(experiment, events).size > 0
+}
+
 // The events that may affect a device: its own, and the assignments that its blank downloads fetch.
 pub spec fn own_events(events: [Event], device: Text) -> [Event] {
   events.filter(event => is_on(device, event) or event.what is :assign(_, _))
