@@ -2,12 +2,18 @@
 import ./events { Customer, Event }
 import ./experiments { Design, Experiment }
 import ./periods { Period, join_sightings, period_before, start_in_order }
-import ./replay { Assignment, comes_from, is_original, replay }
+import ./replay { Assignment, comes_from, is_original, replay, same_last_seen }
 import ./rules { is_view_in }
 
 pub type Standing = clean | mixed | unexposed
 
 pub type Placement = before_assignment | before_exposure | during(period: Size)
+
+// The design that an action is credited to.
+pub spec fn Placement.design(self, periods: [Period]) -> Design? {
+  :during(index) = self else return none
+  periods.get(index)?.design()
+}
 
 pub data Action { time: Moment, name: Text, placement: Placement }
 
@@ -46,10 +52,41 @@ pub fn Outcome.new(experiment: Experiment, customer: Customer) -> Outcome {
     result.saw(design) == rules.saw(experiment, customer.events, design)
   }
 
+  // Each of the experiment's actions is there once, at its own time, and there are no others.
+  claim result.actions.map(action => Event { time: action.time, what: :action(action.name) })
+    == customer.events.filter(event => rules.is_action_in(experiment, event))
+
+  // It's credited to the design that was last seen before it, and to none if nothing had been.
+  claim every action in result.actions {
+    action.placement.design(result.periods)
+      == rules.last_seen_before(experiment, customer.events, action.time)
+  }
+
+  // One that comes before any exposure is "before assignment" only if it really was.
+  claim every action in result.actions {
+    if action.placement is not :during(_) {
+      (action.placement is :before_exposure) == customer.events.any(
+        event => rules.is_assignment_in(experiment, event) and event.time <= action.time
+      )
+    }
+  }
+
   history = replay(experiment, customer)
   periods = join_sightings(history.sightings)
+  prove every time: Moment {
+    periods.last_where(period => period.start() < time)?.design()
+      == rules.last_seen_before(experiment, customer.events, time)
+  } by {
+    same_last_seen(history.sightings, time)
+  }
+
   var actions = List<Action>()
   for event in customer.events {
+    invariant every action in actions {
+      action.placement.design(periods)
+        == rules.last_seen_before(experiment, customer.events, action.time)
+    }
+
     :action(name) = event.what else continue
     if experiment.has_action(name) and not experiment.has_ended(event.time) {
       placement = place(event.time, history.assignments.first(), periods)
@@ -73,6 +110,8 @@ fn place(time: Moment, original: Assignment?, periods: [Period]) -> Placement {
   claim every i, period in periods {
     if period.start() < time { result is :during(index) and i <= index }
   }
+
+  claim result.design(periods) == periods.last_where(period => period.start() < time)?.design()
 
   if period_before(periods, time) is some(index) { return :during(index) }
   if original is some(assignment) and assignment.time <= time {

@@ -31,6 +31,12 @@ pub fn join_sightings(sightings: [Sighting]) -> List<Period> {
   claim every i in 1..result.size { result[i - 1].design() != result[i].design() }
   claim start_in_order(result)
 
+  // At any time, the latest period has the design of the latest sighting.
+  claim every time: Moment {
+    result.last_where(period => period.start() < time)?.design()
+      == sightings.last_where(sighting => sighting.time < time)?.design
+  }
+
   var periods = List<Period>()
   for at, sighting in sightings {
     invariant every period in periods, later in sightings[at..] { period.start() <= later.time }

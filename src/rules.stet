@@ -18,6 +18,12 @@ pub spec fn is_assignment_in(experiment: Experiment, event: Event) -> Bool {
   event.what is :assign(name, _) and name == experiment.name and is_running(experiment, event.time)
 }
 
+pub spec fn is_action_in(experiment: Experiment, event: Event) -> Bool {
+  event.what is :action(action)
+    and experiment.actions.any(name => name == action)
+    and is_running(experiment, event.time)
+}
+
 pub spec fn is_on(device: Text, event: Event) -> Bool {
   match event.what {
     :launch(other) | :download(other, _, _) | :view(other, _) => other == device
@@ -115,6 +121,10 @@ pub spec fn all_seen(experiment: Experiment, events: [Event]) -> [Seen] {
 
 pub spec fn saw(experiment: Experiment, events: [Event], design: Design) -> Bool {
   all_seen(experiment, events).any(seen => seen.design == design)
+}
+
+pub spec fn last_seen_before(experiment: Experiment, events: [Event], time: Moment) -> Design? {
+  all_seen(experiment, events).last_where(seen => seen.time < time)?.design
 }
 
 pub spec fn is_assigned(experiment: Experiment, events: [Event]) -> Bool {
