@@ -1,6 +1,6 @@
 // Counts customers and actions under each customer's original assignment.
 import ./experiments { Design }
-import ./outcomes { Outcome, Standing }
+import ./outcomes { Outcome, Placement, Standing }
 
 pub type Totals {
   pub readonly assigned: Int = 0,
@@ -52,17 +52,47 @@ pub data ActionCounts {
   trial: Int = 0,
 }
 
+pub spec fn times_placed(outcome: Outcome, name: Str, placement: Placement) -> Int {
+  outcome.actions.count(action => action.name == name and action.placement == placement)
+}
+
+pub spec fn times_under(outcome: Outcome, name: Str, design: Design) -> Int {
+  outcome.actions.count(
+    action => action.name == name and action.placement.design(outcome.periods) == design
+  )
+}
+
 pub fn count_actions(
   outcomes: [Outcome],
   original: Design,
   standing: Standing,
   name: Str,
 ) -> ActionCounts {
+  spec group = outcomes.filter(each => each.original() == original and each.standing() == standing)
+  claim result.before_assignment == group.sum(each => times_placed(each, name, :before_assignment))
+  claim result.before_exposure == group.sum(each => times_placed(each, name, :before_exposure))
+  claim result.control == group.sum(each => times_under(each, name, :control))
+  claim result.trial == group.sum(each => times_under(each, name, :trial))
+
+  // Each action is in exactly one column.
+  claim result.before_assignment + result.before_exposure + result.control + result.trial
+    == group.sum(each => each.actions.count(action => action.name == name))
+
   var counts = ActionCounts {}
   for outcome in outcomes {
     if outcome.original() != original or outcome.standing() != standing { continue }
 
-    for action in outcome.actions {
+    spec before = counts
+    for at, action in outcome.actions {
+      invariant counts.control
+        == before.control + outcome.actions[..at].count(
+          each => each.name == name and each.placement.design(outcome.periods) == :control
+        )
+      invariant counts.trial
+        == before.trial + outcome.actions[..at].count(
+          each => each.name == name and each.placement.design(outcome.periods) == :trial
+        )
+
       if action.name != name { continue }
 
       match action.placement {
