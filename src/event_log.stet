@@ -16,16 +16,32 @@ pub data InvalidLog { line: Int, reason: Text }
 
 data InvalidRow { reason: Text }
 
+pub data Entry { customer: Text, event: Event }
+
+pub spec fn events_of(entries: [Entry], customer: Text) -> [Event] {
+  entries.filter(entry => entry.customer == customer).map(entry => entry.event)
+}
+
 pub type EventLog {
   by_customer: Map<Text, List<Event>> = Map(),
   pub readonly viewed_screens: Set<Text> = Set(),
   // How many rows were left out, for each experiment that the experiments file doesn't have.
   pub readonly unknown_experiments: Map<Text, Int> = Map(),
+  // Every event that's been read so far, from all the files.
+  pub readonly entries: ProofOnly<List<Entry>> = proof_only([]),
+}
+  claim every id: Text { (@by_customer.get(id) else []) == events_of(@entries, id) }
+
+pub fn EventLog.new() -> EventLog {
+  claim result.entries.size == 0
+
+  EventLog {}
 }
 
-pub fn EventLog.new() -> EventLog { EventLog {} }
-
 pub fn EventLog.add_file(edit self, experiments: [Experiment], text: Str) {
+  // A later file adds to the earlier ones, and takes nothing away.
+  claim (old @entries).is_prefix_of(@entries)
+
   var reader = csv.named_reader(text, ',') catch e { fail invalid_csv(e) }
   reader.rename_columns(name => name.trim().lower_ascii()) catch e { fail invalid_csv(e) }
   if columns.first_where(column => not reader.names.has(column)) is some(missing) {
@@ -43,6 +59,21 @@ pub fn EventLog.add_file(edit self, experiments: [Experiment], text: Str) {
 
 // Returns the customers in order of their ids.
 pub fn EventLog.into_customers(take self) -> List<Customer> {
+  // An id is one customer, however many files it's in, and they have each of its events once.
+  claim every i in 0..result.size, j in i + 1..result.size { result[i].id < result[j].id }
+  claim every entry in old @entries {
+    any customer in result { customer.id == entry.customer }
+  }
+
+  claim every customer in result {
+    is_permutation(customer.events, events_of(old @entries, customer.id))
+  }
+
+  prove every entry in @entries { @by_customer.has(entry.customer) } by {
+    prove @entries.filter(each => each.customer == entry.customer).size > 0
+    prove events_of(@entries, entry.customer).size > 0
+  }
+
   var customers = List<Customer>()
   for id, events in take @by_customer { customers.push(Customer.new(id, events)) }
   customers.sort_by(customer => customer.id[..])
@@ -54,6 +85,14 @@ fn invalid_csv(error: csv.ParseError) -> InvalidLog {
 }
 
 fn EventLog.add_row(edit self, experiments: [Experiment], row: Row) {
+  claim if succeeds and read_what(experiments, row) returns some(what) {
+    time.parse(row.time) is some(at)
+      and @entries
+        == old @entries + [Entry { customer: row.customer, event: Event { time: at, what } }]
+  } else {
+    @entries == old @entries
+  }
+
   at = time.parse(row.time) else fail InvalidRow {
     reason: "the time \"{row.time}\" isn't like 2027-01-04T09:30:00Z or 2027-01-04T10:30:00+01:00",
   }
@@ -62,7 +101,9 @@ fn EventLog.add_row(edit self, experiments: [Experiment], row: Row) {
 
   if read_what(experiments, row) is some(what) {
     if what is :view(_, screen) { @viewed_screens.add(screen) }
-    @by_customer.get_or_insert(customer, []).push(Event { time: at, what })
+    event = Event { time: at, what }
+    @entries = proof_only(@entries + [Entry { customer, event }])
+    @by_customer.get_or_insert(customer, []).push(event)
   } else {
     @unknown_experiments.increment(row.name)
   }
