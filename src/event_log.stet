@@ -38,9 +38,22 @@ pub fn EventLog.new() -> EventLog {
   EventLog {}
 }
 
+// Rows that became events, and rows that were left out with a warning.
+pub spec fn EventLog.rows_accounted_for(self) -> Int {
+  @entries.size + @unknown_experiments.values().sum()
+}
+
+// The rows of a CSV file, below its header.
+pub spec fn row_count(text: [u8]) -> Int { csv.table_of(csv.without_bom(text, true), ',').size - 1 }
+
 pub fn EventLog.add_file(edit self, experiments: [Experiment], text: Str) {
   // A later file adds to the earlier ones, and takes nothing away.
   claim (old @entries).is_prefix_of(@entries)
+
+  // No row is skipped or read twice.
+  claim if succeeds {
+    @rows_accounted_for() == (old self).rows_accounted_for() + row_count(text)
+  }
 
   var reader = csv.named_reader(text, ',') catch e { fail invalid_csv(e) }
   reader.rename_columns(name => name.trim().lower_ascii()) catch e { fail invalid_csv(e) }
@@ -49,6 +62,10 @@ pub fn EventLog.add_file(edit self, experiments: [Experiment], text: Str) {
   }
 
   while reader.next() catch e { fail invalid_csv(e) } {
+    invariant reader.separator_byte() == ',' and not reader.is_exact()
+    invariant @rows_accounted_for() + csv.table_of(reader.remaining(), ',').size
+      == (old self).rows_accounted_for() + row_count(text)
+
     row = reader.decode<Row>(csv.RecordOptions { trim_cells: true }) catch e {
       fail InvalidLog { line: e.line, reason: "{e.message}" }
     }
@@ -93,6 +110,8 @@ fn EventLog.add_row(edit self, experiments: [Experiment], row: Row) {
     @entries == old @entries
   }
 
+  claim if succeeds { @rows_accounted_for() == (old self).rows_accounted_for() + 1 }
+
   at = time.parse(row.time) else fail InvalidRow {
     reason: "the time \"{row.time}\" isn't like 2027-01-04T09:30:00Z or 2027-01-04T10:30:00+01:00",
   }
@@ -105,7 +124,7 @@ fn EventLog.add_row(edit self, experiments: [Experiment], row: Row) {
     @entries = proof_only(@entries + [Entry { customer, event }])
     @by_customer.get_or_insert(customer, []).push(event)
   } else {
-    @unknown_experiments.increment(row.name)
+    @unknown_experiments.get_or_insert(row.name, 0) += 1
   }
 }
 
