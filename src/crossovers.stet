@@ -44,6 +44,13 @@ pub fn find_crossovers(original: Design?, periods: [Period]) -> List<Crossover> 
     }
   }
 
+  // None is made up, or listed twice.
+  claim every crossover in result {
+    crossover.period > 0 or original == periods[0].design().other()
+  }
+
+  claim every i in 1..result.size { result[i - 1].period < result[i].period }
+
   var crossovers = List<Crossover>()
   for index, period in periods {
     if index > 0 or (original is some(design) and design != period.design()) {
