@@ -253,19 +253,29 @@ fn cells(node: json.Node, names: [Str]) -> Text {
   names.map(name => node.at(name).opt_text() else "").join(" ")
 }
 
-fn expect_same(model: Model, exported: json.Node) {
+fn expect_same(model: Model, terms: Terms, exported: json.Node) {
   expect cells(exported, ["original", "group"]) == "{model.original()} {model.group()}"
   expect exported.at("saw_both").bool() == model.saw_both()
 
-  periods = exported.at("periods").items()
+  expect exported.at("assignments").items().map(each => cells(each, ["time", "design"]))
+    == model.assignments().map(i => "{second(model.rows[i].at)} {model.rows[i].design}")
+
+  starts = model.period_starts()
+  periods = exported.at("periods").items().list()
   expect periods.map(period => cells(period, ["start", "design"]))
-    == model.period_starts().map(i => "{second(model.rows[i].at)} {model.shown(i)}")
-  expect periods.map(period => period.at("views").int()).sum() == model.sightings().size
+    == starts.map(i => "{second(model.rows[i].at)} {model.shown(i)}")
+  for n, start in starts {
+    next = starts.get(n + 1)
+    end = next.map(i => model.rows[i].at) else if terms.has_end { 20 } else { none }
+    expect cells(periods[n], ["end"]) == (end.map(at => "{second(at)}") else "")
+    expect periods[n].at("views").int()
+      == model.sightings().count(i => start <= i < (next else model.rows.size))
+  }
 
   changes = model.crossovers()
   crossovers = exported.at("crossovers").items().list()
-  expect crossovers.map(crossover => cells(crossover, ["time", "device"]))
-    == changes.map(i => "{second(model.rows[i].at)} {model.rows[i].device}")
+  expect crossovers.map(crossover => cells(crossover, ["time", "device", "design"]))
+    == changes.map(i => "{second(model.rows[i].at)} {model.rows[i].device} {model.shown(i)}")
   for n, view in changes {
     expect model.bears_out(crossovers[n].at("cause").text(), view)
     expect crossovers[n].at("cause").text() == model.cause(view)
@@ -277,6 +287,9 @@ fn expect_same(model: Model, exported: json.Node) {
     == model.actions().map(i => {
       "{second(model.rows[i].at)} {model.rows[i].name} {model.placement(i)} {model.last_seen(i)}"
     })
+
+  expect exported.at("actions").items().map(action => action.at("period").opt_int() else -1)
+    == model.actions().map(action => starts.count(start => start < action) - 1)
 }
 
 test "the export matches a slow model" (seed: u64, size: u8, terms: Terms) {
@@ -287,7 +300,7 @@ test "the export matches a slow model" (seed: u64, size: u8, terms: Terms) {
   customers = exported.at("customers").items().list()
   expect customers.map(each => cells(each, ["customer"]))
     == models.map(model => Text(model.rows[0].customer))
-  for n, model in models { expect_same(model, customers[n]) }
+  for n, model in models { expect_same(model, terms, customers[n]) }
 
   for n, design in ["old", "new"] {
     totals = exported.at("totals").item(n)

@@ -1,6 +1,8 @@
 // Writes out what people read from the slow model, and compares it with the program's, byte for
 // byte.
+import json
 import unicode
+import ./export { export }
 import ./model { Model, Sample, Terms }
 import ./outcomes { Outcome }
 import ./report { report }
@@ -237,5 +239,18 @@ test "each customer's timeline matches a slow model" (seed: u64, size: u8, terms
   for customer in sample.customers() {
     expect timeline(sample.experiment(), Outcome.new(sample.experiment(), customer))
       == expected_timeline(sample, customer.id)
+  }
+}
+
+test "the export explains each crossover as a slow model does" (seed: u64, size: u8, terms: Terms) {
+  sample = Sample.new(seed, size, terms)
+  exported = json.parse(export(sample.experiment(), sample.outcomes()))
+  for n, model in sample.models() {
+    expect exported.at("customers")
+        .item(n)
+        .at("crossovers")
+        .items()
+        .map(each => Text(each.at("explanation").text()))
+      == model.crossovers().map(i => explanation(model, i))
   }
 }
