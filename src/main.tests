@@ -3,7 +3,7 @@ import json
 import server/scenarios { CommandResult, run_command, start_command, write_file }
 import ./model { Sample, Terms }
 import ./model_text { expected_report, expected_timeline }
-import ./samples { header }
+import ./samples { header, second }
 
 const example_experiments: [u8] = embed "../example/experiments.json"
 const example_events: [u8] = embed "../example/events.csv"
@@ -134,6 +134,40 @@ test "a name can't forge a line or send codes to the terminal" with scenarios {
     output = run_command("e.json odd.csv").stdout
     expect output.contains("  x\u{fffd}\u{fffd}[2Jy: originally guided")
       and not output.contains("\u{1b}")
+  })
+}
+
+test "odd names are made safe wherever they're printed" with scenarios {
+  with_tool(() => {
+    odd = "\u{1b}\n\u{1b}x"
+    experiment = Experiment {
+      name: odd,
+      control: "old{odd}",
+      trial: "new{odd}",
+      takes_effect: :immediately,
+      screens: ["pay"],
+      actions: [odd],
+    }
+
+    write_file("odd.json", json.encode([experiment]))
+    name = "\"{odd}\""
+    rows = [
+      ",action,{name},",
+      ",assign,{name},\"new{odd}\"",
+      ",action,{name},",
+      "{name},view,pay,",
+      "{name},download,{name},",
+      "{name},view,pay,",
+      "{name},view,pay,",
+      ",action,{name},",
+    ]
+    var log = Text(header)
+    for n, row in rows { log += "{second(n)},{name},{row}\n" }
+    write_file("odd.csv", log + log.trim_prefix(header).replace("Z,{name}", "Z,ann"))
+
+    output = run_command("odd.json odd.csv {each("", "--customer ann")}").stdout
+    expect output.contains("ann: originally new\u{fffd}\u{fffd}\u{fffd}x, mixed, saw both designs")
+    expect not output.contains("\u{1b}")
   })
 }
 
