@@ -44,6 +44,28 @@ test "files are merged by time, whatever their offsets, columns and line endings
   expect customers[1].events.map(event => event.time) == [second(3), second(9)]
 }
 
+test "names and ids keep their case" {
+  customers = read_files([one_of_each, one_of_each.replace("ann", "Ann")]).into_customers()
+  expect customers.map(customer => customer.id) == ["Ann", "ann"]
+
+  capitalized = one_of_each.replace("phone", "Phone").replace("pay", "Pay").replace("send", "Send")
+  expect read_files([capitalized]).into_customers()[0].events.map(event => event.what) == [
+    :assign("form", :trial),
+    :launch("Phone"),
+    :download("Phone", "form", :control),
+    :download("tablet", "form", none),
+    :action("Send"),
+    :view("Phone", "Pay"),
+  ]
+  expect read_files([one_of_each.replace("form", "Form")]).unknown_experiments.keys() == ["Form"]
+  expect row_refusal("ann,,assign,form,New") == `2: the design "New" isn't old or new`
+}
+
+test "a log that's given twice has each event twice" {
+  expect read_files([one_of_each, one_of_each]).into_customers().map(each => each.events.size)
+    == [12]
+}
+
 test "rows for other experiments are counted" {
   row = "1970-01-01T00:00:01Z,ann,phone,download,logo,blue\n"
   log = read_files([header + row + row.replace("download", "assign")])
@@ -66,8 +88,9 @@ test "a row that can't be replayed is refused, with its line" {
   expect refusal("{header}\n2027-01-04T09:30:00,ann,,action,send,").starts_with("3: the time")
 }
 
-test "a file needs every column" {
+test "a file needs every column, once" {
   expect refusal("time,customer,device,event,name\n") == `1: there's no column named "design"`
+  expect refusal("Time,{header}").starts_with("1: ")
   expect refusal("") == `1: there's no column named "time"`
 }
 

@@ -1,3 +1,4 @@
+import time
 import ./samples { customer, form, second }
 
 fn outcome(script: Str) -> Outcome { Outcome.new(form(), customer(script)) }
@@ -53,4 +54,19 @@ test "a customer with no assignment is kept only if they saw a design" {
   ])
   expect outcomes.map(each => each.customer) == ["bob", "cy"]
   expect outcomes[0].standing() is none and outcomes[0].saw_both()
+}
+
+test "the earliest and latest times that a log can have keep their order" {
+  earliest = try time.parse("0000-01-01T00:00:00Z")
+  latest = try time.parse("9999-12-31T23:59:59.999999Z")
+  events: List<Event> = [
+    Event { time: latest, what: :action("send") },
+    Event { time: latest - 1us, what: :view("phone", "pay") },
+    Event { time: earliest, what: :action("send") },
+    Event { time: earliest, what: :assign("form", :control) },
+  ]
+  expect Outcome.new(form(), Customer.new("ann", events)).actions == [
+    Action { time: earliest, name: "send", placement: :before_exposure },
+    Action { time: latest, name: "send", placement: :during(0) },
+  ]
 }

@@ -14,3 +14,11 @@ code=0
 "$PROGRAM" "$example/experiments.json" missing 2> err || code=$?
 [ "$code" = 2 ]
 grep -qF 'no such file or folder' err
+
+# A report that couldn't be written doesn't pass for a whole one.
+if [ -w /dev/full ]; then
+  code=0
+  "$PROGRAM" "$example/experiments.json" "$example/events.csv" > /dev/full 2> err || code=$?
+  [ "$code" = 3 ]
+  grep -qF 'the output is incomplete' err
+fi
