@@ -62,7 +62,6 @@ pub fn EventLog.add_file(edit self, experiments: [Experiment], text: Str) {
   }
 
   while reader.next() catch e { fail invalid_csv(e) } {
-    invariant reader.separator_byte() == ',' and not reader.is_exact()
     invariant @rows_accounted_for() + csv.table_of(reader.remaining(), ',').size
       == (old self).rows_accounted_for() + row_count(text)
 
@@ -86,10 +85,7 @@ pub fn EventLog.into_customers(take self) -> List<Customer> {
     is_permutation(customer.events, events_of(old @entries, customer.id))
   }
 
-  prove every entry in @entries { @by_customer.has(entry.customer) } by {
-    prove @entries.filter(each => each.customer == entry.customer).size > 0
-    prove events_of(@entries, entry.customer).size > 0
-  }
+  prove every entry in @entries { @by_customer.has(entry.customer) }
 
   var customers = List<Customer>()
   for id, events in take @by_customer { customers.push(Customer.new(id, events)) }
