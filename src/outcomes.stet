@@ -47,6 +47,14 @@ pub fn Outcome.new(experiment: Experiment, customer: Customer) -> Outcome {
   claim is_original(experiment, customer.events, result.assignments.first())
   claim result.customer == customer.id
 
+  // The totals go by the design of their first assignment.
+  claim if customer.events.first_where(event => rules.is_assignment_in(experiment, event))
+      is some(first) {
+    first.what is :assign(_, design) and result.original() == design
+  } else {
+    result.original() is none
+  }
+
   // They count as having seen just the designs that their views showed.
   claim every design: Design {
     result.saw(design) == rules.saw(experiment, customer.events, design)
