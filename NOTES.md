@@ -14,6 +14,9 @@
   for the launch after the one that fetched it. Logs in whole seconds will have more such ties.
 - **Do two customers who share a device share its settings?** No. Each has their own, and only their
   own launches apply them.
+- **Do the actions of someone who was never assigned count?** They're in no table. If the customer
+  saw a design, their actions are in the JSON. If not, they're outside the experiment, and only
+  `--customer` shows them.
 
 ## Rules that must always hold
 1. Downloading a setting never counts as seeing it.
@@ -23,6 +26,9 @@
 5. A customer stays in the totals of the design that they were first assigned.
 6. A device shows a new setting only when the experiment's rule says that it takes effect.
 7. Every crossover is explained.
+8. One device's events never change another's settings.
+9. For each customer in the results, each of the experiment's actions is there once, at its own time.
+10. A customer whose rows are in several files is one customer.
 
 ## Other rules
 - An exposure period belongs to the customer, and not to a device. It doesn't expire, so an action is

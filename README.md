@@ -75,20 +75,47 @@ that wasn't originally assigned. In the JSON, each has one of these causes.
 | `not_assigned` | The customer had no assignment at the time |
 
 ## What's proved, and what's tested
-These are proved of the events once they've been read, for any run that finishes:
+These are proved for any run that finishes. An experiment's views and actions are those before
+it ends.
 
+**Reading the logs**
+- Each row of an accepted file becomes one event, or is counted as left out for an unknown
+  experiment. Reading a file keeps the events of the earlier ones.
+- An id is one customer, however many files it's in. They have each of their events once, in time
+  order, with different kinds at one instant in the order that NOTES.md gives.
+
+**What a customer saw**
+- The replay finds exactly the views that count under the experiment's rules, each with the design
+  that it showed. [src/rules.stet](src/rules.stet) states those rules, apart from the replay's code.
+- No view of a downloaded design is missed, even if the customer isn't assigned or the experiment
+  says `neither`. Where devices fall back on the control, nor is any view by an assigned customer.
+- One device's downloads, launches and views never change another's settings.
 - Every exposure period begins at a view of one of the experiment's screens, so downloads alone
   expose nobody.
-- An action is credited to the last period that began strictly before it, and never to a later one.
+
+**The results**
+- They have everyone who was assigned or saw a design, once each, and nobody else. Anyone who saw
+  both designs is there, and is mixed if they were assigned.
 - Each customer's original assignment is their first. Clean, mixed and unexposed customers are
   counted under it, and add up to those assigned.
-- Where devices fall back on the control, the replay misses no view by an assigned customer. Anyone
-  whom the replay finds to have seen both designs stays in the results, and is mixed if assigned.
-- Every period after a customer's first has a crossover, and so does a first period of the design
-  that they weren't originally assigned.
-- Each download, launch and view changes a device's settings as the experiment's rule says.
+- For each customer in the results, each of the experiment's actions is there once, at its own time.
+- An action is credited to the design last seen strictly before it, and never to a later exposure.
+  With no exposure yet, it's "before assignment" only if the customer hadn't been assigned. The
+  counts for an action's table have each of a group's actions in just the right column.
+- Every period after a customer's first has one crossover, and so does a first period of the design
+  that they weren't originally assigned. There are no others.
 
-The rest is only tested: reading the files, giving each event to the right device and so which design
-a view showed, picking out and counting actions, whether a crossover's cause is the right one, and
-all that's printed. The tests compare the JSON with a slow, separate model on random logs, and run a
-million events through the built program.
+The proofs stop at those values. These are only tested:
+
+- reading the experiments file, turning a row's cells into an event, and keeping events of one kind
+  at one instant in the order that they were read;
+- that the command reads all its files into one log, and runs every experiment;
+- which cause a crossover is given, and the times and devices in its explanation;
+- a period's number of views and its last view, and who was reassigned or had downloaded a setting;
+- all that's printed, including the report's lists and its lines below the totals, the warnings and
+  the exit codes.
+
+The tests compare the whole report, each customer's timeline and every customer's JSON with a slow,
+separate model, on random logs in several files. They also run a million events through the built
+program. Nothing proves that a run can't panic: indexes and sums that aren't proved safe are checked
+as it runs.
