@@ -2,7 +2,7 @@
 import ./events { Customer, Event }
 import ./experiments { Design, Experiment }
 import ./periods { Period, join_sightings, period_before, start_in_order }
-import ./replay { Assignment, comes_from, is_original, replay, same_last_seen }
+import ./replay { Assignment, comes_from, is_original, replay }
 import ./rules { is_view_in }
 
 pub type Standing = clean | mixed | unexposed
@@ -84,12 +84,12 @@ pub fn Outcome.new(experiment: Experiment, customer: Customer) -> Outcome {
   prove every time: Moment {
     periods.last_where(period => period.start() < time)?.design()
       == rules.last_seen_before(experiment, customer.events, time)
-  } by {
-    same_last_seen(history.sightings, time)
   }
 
   var actions = List<Action>()
   for event in customer.events {
+    // Each action so far is credited to the design last seen, since the periods agree with the
+    // views.
     invariant every action in actions {
       action.placement.design(periods)
         == rules.last_seen_before(experiment, customer.events, action.time)

@@ -47,11 +47,6 @@ pub spec fn as_seen(sighting: Sighting) -> Seen {
   Seen { time: sighting.time, device: sighting.device, design: sighting.design }
 }
 
-pub proof fn same_last_seen(sightings: [Sighting], time: Moment) {
-  claim sightings.last_where(sighting => sighting.time < time)?.design
-    == sightings.map(as_seen).last_where(seen => seen.time < time)?.design
-}
-
 // Says that the cache holds what the rules give this device, after these events.
 spec fn is_cache_of(experiment: Experiment, events: [Event], device: Text, cache: Cache?) -> Bool {
   cache?.latest == rules.last_download(experiment, events, device)
