@@ -100,3 +100,10 @@ test "a damaged file is read or refused" (position: u16, new_byte: u8?) {
   if new_byte is some(byte) { bytes[index] = byte } else { bytes.truncate(index) }
   _ = tasks.isolated(limits: tasks.Limits { cpu: :total(1s) }, () => refusal(bytes.utf8_lossy()))
 }
+
+test "a leap second is refused, since it would be read as the second after it" {
+  action = "2016-12-31T23:59:60.5Z,ann,,action,send,\n"
+  view = "2017-01-01T00:00:00.2Z,ann,phone,view,pay,\n"
+  expect refusal(header + action + view)
+    == `2: the time "2016-12-31T23:59:60.5Z" is in a leap second, which isn't supported`
+}

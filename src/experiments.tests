@@ -46,3 +46,8 @@ test "mistakes are refused" {
   expect refusal("[{form.replace("next_launch", "soon")}]").contains("takes_effect")
   expect refusal(with_field(`"end": "2027-01-02T00:00:00Z"`)).contains("end")
 }
+
+test "an experiment can't end in a leap second" {
+  expect refusal(with_field(`"ends": "2016-12-31T23:59:60.5Z"`))
+    == `the end "2016-12-31T23:59:60.5Z" is in a leap second, which isn't supported`
+}
