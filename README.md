@@ -48,6 +48,7 @@ A JSON list, as in [example/experiments.json](example/experiments.json).
 ## The event logs
 One or more CSV files, with the columns `time`, `customer`, `device`, `event`, `name` and `design`.
 Rows can be in any order. Times are RFC 3339, such as `2027-01-04T10:30:00+01:00`.
+A leap second, such as `23:59:60Z`, is refused here and in `ends`.
 
 | `event` | `device` | `name` | `design` |
 |-|-|-|-|

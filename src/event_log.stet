@@ -3,6 +3,7 @@ import csv
 import time
 import ./events { Customer, Event, What }
 import ./experiments { Design, Experiment }
+import ./times { is_in_leap_second }
 
 const columns: List<Text> = ["time", "customer", "device", "event", "name", "design"]
 
@@ -110,6 +111,10 @@ fn EventLog.add_row(edit self, experiments: [Experiment], row: Row) {
 
   at = time.parse(row.time) else fail InvalidRow {
     reason: "the time \"{row.time}\" isn't like 2027-01-04T09:30:00Z or 2027-01-04T10:30:00+01:00",
+  }
+
+  if is_in_leap_second(row.time) {
+    fail InvalidRow { reason: "the time \"{row.time}\" is in a leap second, which isn't supported" }
   }
 
   customer = required(row.customer, "customer")

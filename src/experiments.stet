@@ -1,6 +1,7 @@
 // What the product team says about each experiment, and the JSON file that they say it in.
 import json { Json }
 import time
+import ./times { is_in_leap_second }
 
 pub type Design = control | trial
 
@@ -59,8 +60,15 @@ pub data InvalidExperiments { reason: Text }
 
 // Unknown fields are refused, since a misspelled "ends" would quietly change the results.
 pub fn parse(text: Str) -> List<Experiment> {
-  experiments = json.decode_strict<List<Experiment>>(text.trim_prefix("\u{feff}")) catch e {
+  body = text.trim_prefix("\u{feff}")
+  experiments = json.decode_strict<List<Experiment>>(body) catch e {
     fail InvalidExperiments { reason: "{e}" }
+  }
+
+  if written_ends(body).first_where(end => is_in_leap_second(end)) is some(end) {
+    fail InvalidExperiments {
+      reason: "the end \"{end}\" is in a leap second, which isn't supported",
+    }
   }
 
   if experiments.is_empty() {
@@ -77,4 +85,12 @@ pub fn parse(text: Str) -> List<Experiment> {
   }
 
   experiments
+}
+
+data WrittenEnd is Json { ends: Text? = none }
+
+// The experiments' ends as they're written, since a Moment doesn't show that it was a leap second.
+fn written_ends(body: Str) -> List<Text> {
+  written = json.try_decode<List<WrittenEnd>>(body) else panic("the experiments were just read")
+  written.filter_map(each => each.ends)
 }

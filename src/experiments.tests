@@ -50,4 +50,6 @@ test "mistakes are refused" {
 test "an experiment can't end in a leap second" {
   expect refusal(with_field(`"ends": "2016-12-31T23:59:60.5Z"`))
     == `the end "2016-12-31T23:59:60.5Z" is in a leap second, which isn't supported`
+  expect refusal(with_field(`"ends": "+002016-12-31T23:59:60Z"`)).contains("leap second")
+  expect refusal(with_field(`"ends": "2016-12-31T23:59:59.60Z"`)) == "accepted"
 }
