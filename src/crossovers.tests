@@ -44,6 +44,11 @@ test "a device is sent the wrong design" {
   expect causes("assign old, download phone new, view phone") == [:wrong_download]
 }
 
+test "a device keeps a setting from before the customer's first assignment" {
+  expect causes("download phone old, launch phone, assign new, view phone", each(Rule.all))
+    == [:old_setting(second(3))]
+}
+
 test "designs are seen before there's an assignment" {
   expect causes("download phone new, view phone, assign old, view tablet")
     == [:not_assigned, :new_assignment(second(3))]
