@@ -1,8 +1,8 @@
 // One device's settings for one experiment, and the rules for when a change takes effect.
 import ./experiments { Design, Fallback, Rule }
 
-// `was_assigned` says whether the design was the customer's assignment when it was downloaded.
-pub data Setting { design: Design, downloaded: Moment, was_assigned: Bool }
+// `assigned` is the customer's assignment when it was downloaded, if they had one.
+pub data Setting { design: Design, downloaded: Moment, assigned: Design? }
 
 pub type Cache {
   pub readonly latest: Setting? = none,

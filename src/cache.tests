@@ -6,7 +6,7 @@ fn shown(rule: Rule, steps: [Step], fallback: Fallback = :control) -> Text {
   for step in steps {
     match step {
       :download(design) =>
-        cache.download(rule, Setting { design, downloaded: Moment.epoch(), was_assigned: true })
+        cache.download(rule, Setting { design, downloaded: Moment.epoch(), assigned: design })
       :launch => cache.launch(rule)
       :view => seen.push(cache.view(fallback)?.name else "neither")
     }

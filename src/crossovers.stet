@@ -31,6 +31,37 @@ pub fn Cause.code(self) -> Str {
 // `period` is the index of the exposure period that the crossover begins.
 pub data Crossover { period: Size, cause: Cause }
 
+// Says that what the cause tells the reader about the start of this period is true.
+pub spec fn is_true_of(cause: Cause, periods: [Period], index: Int) -> Bool {
+  view = periods.get(index)?.first else return false
+  assignment = view.assignment else return cause is :not_assigned
+  previous = periods.get(index - 1)
+  shows_assigned = view.design == assignment.design
+  match cause {
+    :new_assignment(time) => shows_assigned
+      and time == assignment.time
+      and previous?.first.assignment?.design != assignment.design
+    :other_device(device) =>
+      shows_assigned and previous?.last.device == device and device != view.device
+    :caught_up => shows_assigned and previous?.last.device == view.device
+    :not_assigned => false
+    :held_back(time) => not shows_assigned
+      and view.cache.latest is some(latest)
+      and latest.design == assignment.design
+      and latest.downloaded == time
+    :no_setting => not shows_assigned and view.cache.in_effect is none
+    // The customer has been given this assignment since the download.
+    :old_setting(time) => not shows_assigned
+      and time == assignment.time
+      and view.cache.in_effect is some(setting)
+      and setting.assigned != assignment.design
+    // A download is only blamed if the customer was assigned the other design when it was made.
+    :wrong_download => not shows_assigned
+      and view.cache.in_effect is some(setting)
+      and setting.assigned == view.design.other()
+  }
+}
+
 // A first period is a crossover too, if it shows the design that wasn't originally assigned.
 pub fn find_crossovers(original: Design?, periods: [Period]) -> List<Crossover> {
   claim every crossover in result { crossover.period < periods.size }
@@ -50,6 +81,9 @@ pub fn find_crossovers(original: Design?, periods: [Period]) -> List<Crossover> 
   }
 
   claim every i in 1..result.size { result[i - 1].period < result[i].period }
+
+  // No explanation is false.
+  claim every crossover in result { is_true_of(crossover.cause, periods, crossover.period) }
 
   var crossovers = List<Crossover>()
   for index, period in periods {
@@ -72,7 +106,11 @@ fn cause_of(sighting: Sighting, previous: read Period?) -> Cause {
     }
 
     setting = sighting.cache.in_effect else return :no_setting
-    return if setting.was_assigned { :old_setting(assignment.time) } else { :wrong_download }
+    return if setting.assigned == setting.design {
+      :old_setting(assignment.time)
+    } else {
+      :wrong_download
+    }
   }
 
   // If the assignment was the same when the last period began, then that period was the exception.

@@ -119,8 +119,10 @@ fn Model.bears_out(self, cause: Str, view: Int) -> Bool {
     "not_assigned" => assigned == ""
     "held_back" => differs and @last_download(view) is some(i) and @fetched(i) == assigned
     "no_setting" => differs and setting is none
-    "old_setting" => differs and setting is some(i) and @fetched(i) == @assigned(i)
-    "wrong_download" => differs and setting is some(i) and @fetched(i) != @assigned(i)
+    "old_setting" =>
+      differs and setting is some(i) and (@assigned(i) == "" or @fetched(i) == @assigned(i))
+    "wrong_download" =>
+      differs and setting is some(i) and @assigned(i) != "" and @fetched(i) != @assigned(i)
     else => false
   }
 }

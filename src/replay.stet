@@ -118,12 +118,7 @@ pub fn replay(experiment: Experiment, customer: Customer) -> History {
       :download(device, name, given) => if name == experiment.name {
         // A customer who isn't assigned yet has nothing to fetch.
         design = given else assignment?.design else continue
-        setting = Setting {
-          design,
-          downloaded: event.time,
-          was_assigned: assignment?.design == design,
-        }
-
+        setting = Setting { design, downloaded: event.time, assigned: assignment?.design }
         caches.get_or_insert(device, Cache.new()).download(experiment.takes_effect, setting)
         history.has_downloaded = true
       }

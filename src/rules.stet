@@ -48,7 +48,7 @@ pub spec fn last_download(experiment: Experiment, events: [Event], device: Text)
       and last.what is :download(_, name, given)
       and name == experiment.name
       and (given else assignment) is some(design) {
-    return Setting { design, downloaded: last.time, was_assigned: assignment == design }
+    return Setting { design, downloaded: last.time, assigned: assignment }
   }
 
   last_download(experiment, earlier, device)
