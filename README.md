@@ -71,8 +71,8 @@ that wasn't originally assigned. In the JSON, each has one of these causes.
 | `other_device` | The customer moved to a device that shows the assigned design |
 | `held_back` | The device has downloaded the assigned design, but the experiment's rule hasn't applied it |
 | `no_setting` | The device has no setting in effect, so it shows the control |
-| `old_setting` | The device's setting is from before a reassignment |
-| `wrong_download` | The device was sent a design that wasn't the customer's assignment |
+| `old_setting` | The device's setting is from before the customer's current assignment, even if that's their first |
+| `wrong_download` | The device was sent one design while the customer was assigned the other |
 | `not_assigned` | The customer had no assignment at the time |
 
 ## What's proved, and what's tested

@@ -106,11 +106,8 @@ fn cause_of(sighting: Sighting, previous: read Period?) -> Cause {
     }
 
     setting = sighting.cache.in_effect else return :no_setting
-    return if setting.assigned == setting.design {
-      :old_setting(assignment.time)
-    } else {
-      :wrong_download
-    }
+    if setting.assigned == assignment.design { return :wrong_download }
+    return :old_setting(assignment.time)
   }
 
   // If the assignment was the same when the last period began, then that period was the exception.
