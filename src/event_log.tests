@@ -107,3 +107,8 @@ test "a leap second is refused, since it would be read as the second after it" {
   expect refusal(header + action + view)
     == `2: the time "2016-12-31T23:59:60.5Z" is in a leap second, which isn't supported`
 }
+
+test "a header below blank lines is refused with its own line" {
+  expect refusal("\n\ntime,customer,device,event,name\n") == `3: there's no column named "design"`
+  expect refusal("\n\n{each("Time", "time")},{header}") == "3: two columns have the same name"
+}
