@@ -59,7 +59,7 @@ pub fn EventLog.add_file(edit self, experiments: [Experiment], text: Str) {
   var reader = csv.named_reader(text, ',') catch e { fail invalid_csv(e) }
   reader.rename_columns(name => name.trim().lower_ascii()) catch e { fail invalid_csv(e) }
   if columns.first_where(column => not reader.names.has(column)) is some(missing) {
-    fail InvalidLog { line: 1, reason: "there's no column named \"{missing}\"" }
+    fail InvalidLog { line: reader.line, reason: "there's no column named \"{missing}\"" }
   }
 
   while reader.next() catch e { fail invalid_csv(e) } {
