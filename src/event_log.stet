@@ -129,8 +129,14 @@ fn EventLog.add_row(edit self, experiments: [Experiment], row: Row) {
   }
 }
 
-// Returns none if the row is about an experiment that isn't among `experiments`.
+// Returns none only if the row is about an experiment that isn't among `experiments`.
 fn read_what(experiments: [Experiment], row: Row) -> What? {
+  claim if succeeds {
+    (result is none)
+      == ((row.event == "assign" or row.event == "download")
+        and every experiment in experiments { experiment.name != row.name })
+  }
+
   kind = Kind.from_name(row.event) else fail InvalidRow {
     reason: "the event \"{row.event}\" isn't assign, download, launch, view or action",
   }

@@ -112,3 +112,11 @@ test "a header below blank lines is refused with its own line" {
   expect refusal("\n\ntime,customer,device,event,name\n") == `3: there's no column named "design"`
   expect refusal("\n\n{each("Time", "time")},{header}") == "3: two columns have the same name"
 }
+
+test "a row is read under its own experiment, wherever that is in the file" {
+  described = List.filled_by(5, n => Experiment { ..form(), name: "e{n}", trial: "new{n}" })
+  n = each(0..5)
+  var log = EventLog.new()
+  log.add_file(described, "{header}1970-01-01T00:00:01Z,ann,,assign,e{n},new{n}\n")
+  expect log.into_customers()[0].events.map(event => event.what) == [:assign("e{n}", :trial)]
+}
