@@ -60,6 +60,11 @@ pub fn Outcome.new(experiment: Experiment, customer: Customer) -> Outcome {
     result.saw(design) == rules.saw(experiment, customer.events, design)
   }
 
+  // Nobody is said to have seen both unless they did.
+  claim result.saw_both()
+    == (rules.saw(experiment, customer.events, :control)
+      and rules.saw(experiment, customer.events, :trial))
+
   // Each of the experiment's actions is there once, at its own time, and there are no others.
   claim result.actions.map(action => Event { time: action.time, what: :action(action.name) })
     == customer.events.filter(event => rules.is_action_in(experiment, event))

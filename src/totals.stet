@@ -36,6 +36,10 @@ pub fn Totals.new(outcomes: [Outcome], original: Design) -> Totals {
 }
 
 pub fn Totals.plus(self, other: Totals) -> Totals {
+  claim result.clean == @clean + other.clean
+    and result.mixed == @mixed + other.mixed
+    and result.unexposed == @unexposed + other.unexposed
+
   Totals {
     assigned: @assigned + other.assigned,
     clean: @clean + other.clean,
