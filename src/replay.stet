@@ -44,7 +44,14 @@ pub spec fn in_time_order(sightings: [Sighting]) -> Bool {
 }
 
 pub spec fn as_seen(sighting: Sighting) -> Seen {
-  Seen { time: sighting.time, device: sighting.device, design: sighting.design }
+  Seen {
+    time: sighting.time,
+    device: sighting.device,
+    design: sighting.design,
+    assigned: sighting.assignment?.design,
+    latest: sighting.cache.latest,
+    in_effect: sighting.cache.in_effect,
+  }
 }
 
 // Says that the cache holds what the rules give this device, after these events.
@@ -58,6 +65,7 @@ spec fn is_cache_of(experiment: Experiment, events: [Event], device: Text, cache
 
 pub fn replay(experiment: Experiment, customer: Customer) -> History {
   // The sightings are the views that showed a design: each once, in order, and with that design.
+  // Each has the assignment and the settings that there were at the time.
   claim result.sightings.map(as_seen) == rules.all_seen(experiment, customer.events)
 
   // Only a view of one of the experiment's screens counts as seeing a design.

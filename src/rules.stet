@@ -106,14 +106,31 @@ pub spec fn shown(experiment: Experiment, earlier: [Event], event: Event) -> Des
   if experiment.without_setting is :control and has_entered { :control } else { none }
 }
 
-pub spec data Seen { time: Moment, device: Text, design: Design }
+// A view, with the customer's assignment and the device's settings at the time.
+pub spec data Seen {
+  time: Moment,
+  device: Text,
+  design: Design,
+  assigned: Design?,
+  latest: Setting?,
+  in_effect: Setting?,
+}
 
 // Each view that showed a design, in order.
 pub spec fn all_seen(experiment: Experiment, events: [Event]) -> [Seen] {
   last = events.last() else return []
   earlier = events[..events.size - 1]
   if shown(experiment, earlier, last) is some(design) and last.what is :view(device, _) {
-    return all_seen(experiment, earlier) + [Seen { time: last.time, device, design }]
+    seen = Seen {
+      time: last.time,
+      device,
+      design,
+      assigned: assigned(experiment, earlier),
+      latest: last_download(experiment, earlier, device),
+      in_effect: in_effect(experiment, earlier, device),
+    }
+
+    return all_seen(experiment, earlier) + [seen]
   }
 
   all_seen(experiment, earlier)
