@@ -2,7 +2,7 @@
 import ./events { Customer, Event }
 import ./experiments { Design, Experiment }
 import ./periods { Period, join_sightings, period_before, start_in_order }
-import ./replay { Assignment, comes_from, is_original, replay }
+import ./replay { Assignment, as_seen, comes_from, is_original, replay }
 import ./rules { is_view_in }
 
 pub type Standing = clean | mixed | unexposed
@@ -42,6 +42,10 @@ pub fn Outcome.new(experiment: Experiment, customer: Customer) -> Outcome {
       is_view_in(experiment, event) and comes_from(period.first, event)
     }
   }
+
+  // A period begins at each view that changed the design, and at no other.
+  claim result.periods.map(period => as_seen(period.first))
+    == rules.changes(rules.all_seen(experiment, customer.events))
 
   claim every sighting in replay(experiment, customer).sightings { result.saw(sighting.design) }
   claim is_original(experiment, customer.events, result.assignments.first())

@@ -1,6 +1,7 @@
 // Joins sightings into exposure periods, and finds the period that an action belongs to.
 import ./experiments { Design }
-import ./replay { Sighting, in_time_order }
+import ./replay { Sighting, as_seen, in_time_order }
+import ./rules
 
 // A run of views of one design, on any of the customer's devices. It lasts until the next begins.
 pub data Period { first: Sighting, last: Sighting, views: Int }
@@ -37,8 +38,14 @@ pub fn join_sightings(sightings: [Sighting]) -> List<Period> {
       == sightings.last_where(sighting => sighting.time < time)?.design
   }
 
+  // Each change of design begins a period, even if several are at one instant.
+  claim result.map(period => as_seen(period.first)) == rules.changes(sightings.map(as_seen))
+
   var periods = List<Period>()
   for at, sighting in sightings {
+    invariant periods.map(period => as_seen(period.first))
+      == rules.changes(sightings[..at].map(as_seen))
+    invariant periods.last()?.design() == sightings[..at].last()?.design
     invariant every period in periods, later in sightings[at..] { period.start() <= later.time }
 
     if edit periods.last() is some(period) and period.design() == sighting.design {

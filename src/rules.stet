@@ -136,6 +136,13 @@ pub spec fn all_seen(experiment: Experiment, events: [Event]) -> [Seen] {
   all_seen(experiment, earlier)
 }
 
+// The first view, and each that showed a different design from the one before it.
+pub spec fn changes(views: [Seen]) -> [Seen] {
+  last = views.last() else return []
+  earlier = views[..views.size - 1]
+  if earlier.last()?.design == last.design { changes(earlier) } else { changes(earlier) + [last] }
+}
+
 pub spec fn saw(experiment: Experiment, events: [Event], design: Design) -> Bool {
   all_seen(experiment, events).any(seen => seen.design == design)
 }
