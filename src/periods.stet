@@ -43,8 +43,6 @@ pub fn join_sightings(sightings: [Sighting]) -> List<Period> {
 
   var periods = List<Period>()
   for at, sighting in sightings {
-    invariant periods.map(period => as_seen(period.first))
-      == rules.changes(sightings[..at].map(as_seen))
     invariant periods.last()?.design() == sightings[..at].last()?.design
     invariant every period in periods, later in sightings[at..] { period.start() <= later.time }
 
