@@ -9,7 +9,8 @@ assignment, it counts customers who are:
 - **mixed:** they saw the other design, whether or not they saw their own too;
 - **unexposed:** they saw neither.
 
-It explains every crossover, and lists everyone who acted before seeing either design.
+It explains every crossover, and lists everyone who acted after their assignment but before seeing
+either design.
 
 ## Running it
 Build it with `stet build`, which writes tmp/main. Then:
@@ -29,8 +30,9 @@ The first prints [example/report.txt](example/report.txt), which includes:
 line for each experiment, with its totals and every customer's periods, crossovers and actions.
 
 It exits with 1 for invalid input or an unknown `--customer`, 2 for a wrong option or a file that
-can't be read as UTF-8, and 3 if output was lost. Logs are held in memory: a million events take
-under a second, and 250 to 400 MB.
+can't be read as UTF-8, 3 if output was lost, and 141 if its reader closed the pipe. Logs are held
+in memory, and replayed once for each experiment. A million events take about a second with one
+experiment, and 6 seconds with 50. They need up to 500 MB, or about 800 MB with `--json`.
 
 ## The experiments file
 A JSON list, as in [example/experiments.json](example/experiments.json).
@@ -47,8 +49,9 @@ A JSON list, as in [example/experiments.json](example/experiments.json).
 
 ## The event logs
 One or more CSV files, with the columns `time`, `customer`, `device`, `event`, `name` and `design`.
-Rows can be in any order. Times are RFC 3339, such as `2027-01-04T10:30:00+01:00`.
-A leap second, such as `23:59:60Z`, is refused here and in `ends`.
+Rows can be in any order, but a customer's events of one kind at the same time are taken in the
+order that they're read. Times are RFC 3339, such as `2027-01-04T10:30:00+01:00`. A leap second,
+such as `23:59:60Z`, is refused here and in `ends`.
 
 | `event` | `device` | `name` | `design` |
 |-|-|-|-|
@@ -80,8 +83,8 @@ These are proved for any run that finishes. An experiment's views and actions ar
 it ends.
 
 **Reading the logs**
-- Each row of an accepted file becomes one event, or is counted as left out for an unknown
-  experiment. Reading a file keeps the events of the earlier ones.
+- Each row of an accepted file becomes one event, or is counted as left out. Only an assignment or a
+  download for an unknown experiment is left out. Reading a file keeps the earlier files' events.
 - An id is one customer, however many files it's in. They have each of their events once, in time
   order, with different kinds at one instant in the order that NOTES.md gives.
 
@@ -92,11 +95,12 @@ it ends.
   says `neither`. Where devices fall back on the control, nor is any view by an assigned customer.
 - One device's downloads, launches and views never change another's settings.
 - Every exposure period begins at a view of one of the experiment's screens, so downloads alone
-  expose nobody.
+  expose nobody. One begins at the first view that counts and at each change of design, and no
+  others do.
 
 **The results**
 - They have everyone who was assigned or saw a design, once each, and nobody else. Anyone who saw
-  both designs is there, and is mixed if they were assigned.
+  both designs is there, and is mixed if they were assigned. Nobody else is marked as seeing both.
 - Each customer's original assignment is their first. Clean, mixed and unexposed customers are
   counted under it, and add up to those assigned.
 - For each customer in the results, each of the experiment's actions is there once, at its own time.
@@ -105,13 +109,16 @@ it ends.
   counts for an action's table have each of a group's actions in just the right column.
 - Every period after a customer's first has one crossover, and so does a first period of the design
   that they weren't originally assigned. There are no others.
+- A crossover's cause fits the customer's assignment and the device's settings at that view. A
+  download is blamed only if the customer was assigned the other design when it was made.
 
 The proofs stop at those values. These are only tested:
 
 - reading the experiments file, turning a row's cells into an event, and keeping events of one kind
   at one instant in the order that they were read;
 - that the command reads all its files into one log, and runs every experiment;
-- which cause a crossover is given, and the times and devices in its explanation;
+- which cause is given where several fit, the time of a reassignment, and which device the customer
+  last used, which decides between `caught_up` and `other_device`;
 - a period's number of views and its last view, and who was reassigned or had downloaded a setting;
 - all that's printed, including the report's lists and its lines below the totals, the warnings and
   the exit codes.
