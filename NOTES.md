@@ -1,46 +1,7 @@
 # Notes
 
 ## Open questions about the spec
-- **What is a customer who saw only the design that they weren't assigned?** The spec has three
-  groups, and this customer fits none exactly. Calling them clean would spoil the comparison, so
-  they're mixed. The report tells them apart from those who saw both.
-- **Which assignment counts after a reassignment?** The first. A customer who is moved, and then
-  sees only the new design, is mixed under their original one.
-- **What does a device show before it has a setting?** The control, unless the experiment says
-  "neither". Such a view counts only once the customer is assigned or has seen a downloaded design,
-  since before then it's ordinary use of the app. A view of a downloaded design always counts.
-- **Should a view of a downloaded control count before the assignment?** It does. So if your server
-  sends the control to customers who aren't assigned yet, anyone who views it and is later assigned
-  the trial is mixed. With the same views and no such download, they can be clean. The alternative
-  is to treat both as ordinary use.
-- **What happened first, when two events have the same time?** Assignments, then launches, downloads,
-  actions and views. So an action isn't credited to a view at the same instant, and a download waits
-  for the launch after the one that fetched it. Logs in whole seconds will have more such ties, and times
-  are only compared to the microsecond. Under `immediately`, a view that came just before a download
-  in the same second is taken to show the downloaded design. The alternative is to flag such
-  customers as uncertain.
-- **Should the order of rows or files decide a tie between events of one kind?** It does. With two
-  different assignments at one instant, the first one read is the original. With views of both
-  designs at one instant, later actions go to the last one read. Before an assignment, the order also
-  decides whether a built-in view at that instant counts, and so whether the customer saw both. The
-  alternative is to warn of such ties, or refuse them.
-- **Should a row that's in two overlapping logs count twice?** It does, without a warning, since rows
-  have no ids and two real actions can look the same. A log that's given twice doubles its views and
-  actions.
-- **Do two customers who share a device share its settings?** No. Each has their own, and only their
-  own launches apply them. So the report can say that a device "hadn't been launched since", though
-  another customer launched it.
-- **Which design does an action belong to, if its own device last showed another?** The one last seen
-  on any device, however long ago: exposure belongs to the customer, and doesn't expire. The
-  alternative is to go by the action's `device`, which is ignored.
-- **Has someone who acted before their assignment "acted before seeing either"?** They aren't in that
-  list, since it would fill with ordinary use of the app. An action before both the assignment and
-  any exposure is counted as "before assignment", and is in the JSON.
-- **Do the actions of someone who was never assigned count?** They're in no table. If the customer
-  saw a design, their actions are in the JSON. If not, they're outside the experiment, and only
-  `--customer` shows them.
-- **Should an action that nobody took get a warning, as a screen does?** It gets none. A misspelled
-  action has a table of zeros, and puts nobody in the list of those who acted early.
+None. The owner has settled the earlier ones, and the answers are below.
 
 ## Rules that must always hold
 1. Downloading a setting never counts as seeing it.
@@ -53,15 +14,75 @@
 8. One device's events never change another's settings.
 9. For each customer in the results, each of the experiment's actions is there once, at its own time.
 10. A customer whose rows are in several files is one customer.
+11. Where devices fall back on the control, nobody becomes exposed or mixed by a view of the control
+    from before both their assignment and their first sight of the trial.
+12. No view of the trial is ever missed, and nor is any view of a design after the customer was
+    assigned or saw the trial, while the experiment runs.
+13. A warning never changes a result.
 
 ## Other rules
-- A customer who saw a design but was never assigned is listed separately, and is in no total.
+
+### Views
+- A device with no setting in effect shows the control, unless the experiment says `neither`.
+- Where devices fall back on the control, a view of it counts only once the customer is assigned, or
+  has seen the trial on any device. Before then it's ordinary use of the app, whether that control
+  was downloaded or built in. A view at the instant of the assignment counts.
+- A view of the trial always counts. Under `neither`, so does every view of a downloaded control.
+- A view that doesn't count begins no period, is in no period's number of views, and takes no
+  action's credit. Someone who has only such views and is never assigned is outside the experiment.
+- Under `until_first_view`, a view of a downloaded control fixes that device's design even if the
+  view doesn't count.
+
+### Settings
 - A download with a blank design does nothing if the customer isn't assigned yet.
 - Settings never expire. A reinstalled app should have a new device id in the logs.
+- Two customers who share a device each have their own settings, and only their own launches apply
+  them. So the report can say that a device "hadn't been launched since", though another customer
+  launched it.
+
+### Groups
+- A customer who saw only the design that they weren't assigned is mixed. The report tells them apart
+  from those who saw both.
+- After a reassignment, the first assignment counts. A customer who is moved, and then sees only the
+  new design, is mixed under their original one.
 - Repeating a customer's current assignment changes nothing.
+- A customer who saw a design but was never assigned is listed separately, and is in no total.
+
+### Actions
+- An action belongs to the design last seen on any device, however long ago. Its own `device` is
+  ignored.
+- An action before both the assignment and any exposure is counted as "before assignment", and is in
+  the JSON. It doesn't put anyone in the list of those who acted before seeing either design.
+- The actions of someone who was never assigned are in no table. If the customer saw a design, their
+  actions are in the JSON. If not, only `--customer` shows them.
+
+### Ties
+- Events with the same time go in this order: assignments, launches, downloads, actions and views.
+  So an action isn't credited to a view at the same instant, and a download waits for the launch
+  after the one that fetched it. Under `immediately`, a view that came just before a download with
+  the same written time is taken to show the downloaded design.
+- Times are only compared to the microsecond, in ties and in finding repeats.
+- The order of rows and files decides a tie between events of one kind, with no warning. With two
+  different assignments at one instant, the first one read is the original. With views of both
+  designs at one instant, later actions go to the last one read. Before an assignment, the order also
+  decides whether a view of the control at the instant of the first view of the trial counts, and so
+  whether the customer saw both.
+
+### Input and output
+- A row that's in two overlapping logs counts twice, since rows have no ids and two real actions can
+  look the same. A log that's given twice doubles its views and actions.
 - Names and ids are case-sensitive. Spaces and tabs around a cell, and extra columns, are ignored.
   But a space outside a cell's quotes is refused, and so are two columns with one name.
 - One invalid row stops the run, with its file and line, and no report is printed.
-- Rows for an experiment that isn't in the experiments file are left out, with a warning on standard
-  error. An experiment's screen that nobody viewed gets a warning too.
 - Customers are listed in the byte order of their ids, and times are printed in UTC.
+
+### Warnings
+They go to standard error in this order, also with `--customer` and `--json`.
+- Rows for an experiment that isn't in the experiments file are left out, with a warning.
+- An experiment's screen that nobody viewed gets a warning.
+- An experiment's action that no action row names, whoever's and whenever, gets one warning, even if
+  the experiment lists it twice. If two experiments have it, each gets one.
+- Each file that has repeats gets one warning with their number, in the order given. An action row is
+  a repeat if an earlier file has one with the same customer, name and instant, whatever the device
+  and whether or not an experiment names it. Equal rows within one file don't make each other
+  repeats, and a file that's given twice is two files.
