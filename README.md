@@ -9,6 +9,10 @@ assignment, it counts customers who are:
 - **mixed:** they saw the other design, whether or not they saw their own too;
 - **unexposed:** they saw neither.
 
+A view of the control counts as seeing it only once the customer is assigned, or has seen the trial
+on any device. Before then it's ordinary use of the app, whether the control was downloaded or built
+in. But if an experiment's `without_setting` is `neither`, every view of a downloaded design counts.
+
 It explains every crossover, and lists everyone who acted after their assignment but before seeing
 either design.
 
@@ -91,8 +95,8 @@ it ends.
 **What a customer saw**
 - The replay finds exactly the views that count under the experiment's rules, each with the design
   that it showed. [src/rules.stet](src/rules.stet) states those rules, apart from the replay's code.
-- No view of a downloaded design is missed, even if the customer isn't assigned or the experiment
-  says `neither`. Where devices fall back on the control, nor is any view by an assigned customer.
+- No view of the trial is missed, and nor is any view of a design after the customer was assigned or
+  saw the trial. Where the experiment says `neither`, no view of a downloaded design is missed.
 - One device's downloads, launches and views never change another's settings.
 - Every exposure period begins at a view of one of the experiment's screens, so downloads alone
   expose nobody. One begins at the first view that counts and at each change of design, and no

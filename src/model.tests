@@ -89,12 +89,17 @@ pub fn Model.download_in_effect(self, view: Int) -> Int? {
   }
 }
 
-pub fn Model.shown(self, at: Int) -> Str {
+// What was on the screen, whether or not the view counts.
+fn Model.on_screen(self, at: Int) -> Str {
   if not @is_view(at) { return "" }
   if @download_in_effect(at) is some(download) { return @fetched(download) }
-  saw_download =
-    @last_before(at, i => @is_view(i) and @download_in_effect(i) is not none) is not none
-  if @fallback is :control and (@assigned(at) != "" or saw_download) { "old" } else { "" }
+  if @fallback is :control { "old" } else { "" }
+}
+
+pub fn Model.shown(self, at: Int) -> Str {
+  if @fallback is :neither or @on_screen(at) != "old" { return @on_screen(at) }
+  saw_trial = @last_before(at, i => @on_screen(i) == "new") is not none
+  if @assigned(at) != "" or saw_trial { "old" } else { "" }
 }
 
 pub fn Model.last_sighting(self, at: Int) -> Int? { @last_before(at, i => @shown(i) != "") }

@@ -6,7 +6,7 @@ import ./rules { Seen, is_assignment_in, is_view_in }
 
 pub data Assignment { time: Moment, design: Design }
 
-// A view that showed one of the designs. It keeps the device's cache and the customer's assignment
+// A view that counts as seeing a design. It keeps the device's cache and the customer's assignment
 // as they were then, which is what explains a crossover.
 pub data Sighting {
   time: Moment,
@@ -64,7 +64,7 @@ spec fn is_cache_of(experiment: Experiment, events: [Event], device: Text, cache
 }
 
 pub fn replay(experiment: Experiment, customer: Customer) -> History {
-  // The sightings are the views that showed a design: each once, in order, and with that design.
+  // The sightings are the views that count: each once, in order, and with the design it showed.
   // Each has the assignment and the settings that there were at the time.
   claim result.sightings.map(as_seen) == rules.all_seen(experiment, customer.events)
 
@@ -75,23 +75,29 @@ pub fn replay(experiment: Experiment, customer: Customer) -> History {
     }
   }
 
-  // No view of a downloaded design is missed, whether or not the customer is assigned, and whatever
-  // devices fall back on.
+  // No view of the trial is missed, whether or not the customer is assigned. Nor is a view of a
+  // downloaded control, once they're assigned or have seen the trial, or ever under `neither`.
   claim every i, event in customer.events {
     if is_view_in(experiment, event)
         and event.what is :view(device, _)
-        and rules.in_effect(experiment, customer.events[..i], device) is some(setting) {
+        and rules.in_effect(experiment, customer.events[..i], device) is some(setting)
+        and (setting.design is :trial
+          or experiment.without_setting is :neither
+          or rules.is_assigned(experiment, customer.events[..i])
+          or rules.saw_trial(experiment, customer.events[..i])) {
       any sighting in result.sightings {
         comes_from(sighting, event) and sighting.design == setting.design
       }
     }
   }
 
-  // If devices fall back on the control, no view by an assigned customer is missed.
+  // If devices fall back on the control, no view is missed once the customer is assigned or has
+  // seen the trial.
   claim if experiment.without_setting is :control {
     every i, event in customer.events {
       if is_view_in(experiment, event)
-          and customer.events[..i].any(earlier => is_assignment_in(experiment, earlier)) {
+          and (customer.events[..i].any(earlier => is_assignment_in(experiment, earlier))
+            or rules.saw_trial(experiment, customer.events[..i])) {
         any sighting in result.sightings { comes_from(sighting, event) }
       }
     }
@@ -109,8 +115,10 @@ pub fn replay(experiment: Experiment, customer: Customer) -> History {
     }
 
     invariant history.sightings.map(as_seen) == rules.all_seen(experiment, customer.events[..at])
-    invariant (history.assignments.size > 0 or history.sightings.size > 0)
-      == (history.assignments.size > 0 or rules.saw_download(experiment, customer.events[..at]))
+    invariant if experiment.without_setting is :control and history.assignments.is_empty() {
+      (history.sightings.size > 0) == rules.saw_trial(experiment, customer.events[..at])
+    }
+
     invariant in_time_order(history.sightings)
     invariant every sighting in history.sightings, later in customer.events[at..] {
       sighting.time <= later.time
@@ -137,10 +145,11 @@ pub fn replay(experiment: Experiment, customer: Customer) -> History {
         edit cache = caches.get_or_insert(device, Cache.new())
         design = cache.view(experiment.without_setting) else continue
 
-        // Until the experiment has reached a customer, its built-in design is just the ordinary
-        // app.
+        // Where the control is the everyday app, viewing it is ordinary use until the customer is
+        // assigned or sees the trial.
+        is_everyday = design is :control and experiment.without_setting is :control
         has_entered = assignment is not none or not history.sightings.is_empty()
-        if cache.in_effect is none and not has_entered { continue }
+        if is_everyday and not has_entered { continue }
         history.sightings.push(Sighting { time: event.time, device, design, cache, assignment })
       }
       :action(_) => {}

@@ -87,23 +87,24 @@ pub spec fn in_effect(experiment: Experiment, events: [Event], device: Text) -> 
   }
 }
 
-// Whether the customer has seen a downloaded design, on any device.
-pub spec fn saw_download(experiment: Experiment, events: [Event]) -> Bool {
+// Whether the customer has seen the trial, on any device.
+pub spec fn saw_trial(experiment: Experiment, events: [Event]) -> Bool {
   last = events.last() else return false
   earlier = events[..events.size - 1]
-  saw_download(experiment, earlier)
+  saw_trial(experiment, earlier)
     or (is_view_in(experiment, last)
       and last.what is :view(device, _)
-      and in_effect(experiment, earlier, device) is not none)
+      and in_effect(experiment, earlier, device)?.design == :trial)
 }
 
 // The design that `event` showed, if it's a view that counts as seeing one.
 pub spec fn shown(experiment: Experiment, earlier: [Event], event: Event) -> Design? {
   :view(device, _) = event.what else return none
   if not is_view_in(experiment, event) { return none }
-  if in_effect(experiment, earlier, device) is some(setting) { return setting.design }
-  has_entered = assigned(experiment, earlier) is not none or saw_download(experiment, earlier)
-  if experiment.without_setting is :control and has_entered { :control } else { none }
+  downloaded = in_effect(experiment, earlier, device)?.design
+  if experiment.without_setting is :neither or downloaded == :trial { return downloaded }
+  has_entered = assigned(experiment, earlier) is not none or saw_trial(experiment, earlier)
+  if has_entered { :control } else { none }
 }
 
 // A view, with the customer's assignment and the device's settings at the time.
@@ -116,7 +117,7 @@ pub spec data Seen {
   in_effect: Setting?,
 }
 
-// Each view that showed a design, in order.
+// Each view that counts, in order.
 pub spec fn all_seen(experiment: Experiment, events: [Event]) -> [Seen] {
   last = events.last() else return []
   earlier = events[..events.size - 1]
