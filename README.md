@@ -97,6 +97,8 @@ it ends.
   that it showed. [src/rules.stet](src/rules.stet) states those rules, apart from the replay's code.
 - No view of the trial is missed, and nor is any view of a design after the customer was assigned or
   saw the trial. Where the experiment says `neither`, no view of a downloaded design is missed.
+- Where devices fall back on the control, no view of it counts, or begins a period, from before both
+  the customer's assignment and their first sight of the trial.
 - One device's downloads, launches and views never change another's settings.
 - Every exposure period begins at a view of one of the experiment's screens, so downloads alone
   expose nobody. One begins at the first view that counts and at each change of design, and no

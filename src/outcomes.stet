@@ -47,6 +47,19 @@ pub fn Outcome.new(experiment: Experiment, customer: Customer) -> Outcome {
   claim result.periods.map(period => as_seen(period.first))
     == rules.changes(rules.all_seen(experiment, customer.events))
 
+  // Nobody is exposed, or mixed, by ordinary use of the app. No period begins before both their
+  // assignment and their first sight of the trial.
+  claim if experiment.without_setting is :control {
+    every period in result.periods {
+      (any event in customer.events {
+        rules.is_assignment_in(experiment, event) and event.time <= period.start()
+      })
+        or any other in result.periods {
+          other.design() is :trial and other.start() <= period.start()
+        }
+    }
+  }
+
   claim every sighting in replay(experiment, customer).sightings { result.saw(sighting.design) }
   claim is_original(experiment, customer.events, result.assignments.first())
   claim result.customer == customer.id

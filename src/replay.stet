@@ -103,6 +103,16 @@ pub fn replay(experiment: Experiment, customer: Customer) -> History {
     }
   }
 
+  // Ordinary use of the app is never taken for exposure. By the time of any sighting of the
+  // control, the customer had been assigned or had seen the trial.
+  claim if experiment.without_setting is :control {
+    every sighting in result.sightings {
+      (any event in customer.events {
+        is_assignment_in(experiment, event) and event.time <= sighting.time
+      }) or any other in result.sightings { other.design is :trial and other.time <= sighting.time }
+    }
+  }
+
   claim in_time_order(result.sightings)
   claim is_original(experiment, customer.events, result.assignments.first())
 
