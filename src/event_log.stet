@@ -26,12 +26,17 @@ pub spec fn events_of(entries: [Entry], customer: Text) -> [Event] {
 pub type EventLog {
   by_customer: Map<Text, List<Event>> = Map(),
   pub readonly viewed_screens: Set<Text> = Set(),
+  pub readonly taken_actions: Set<Text> = Set(),
   // How many rows were left out, for each experiment that the experiments file doesn't have.
   pub readonly unknown_experiments: Map<Text, Int> = Map(),
   // Every event that's been read so far, from all the files.
   pub readonly entries: ProofOnly<List<Entry>> = proof_only([]),
 }
   claim every id: Text { (@by_customer.get(id) else []) == events_of(@entries, id) }
+  // An action has been taken if any row names it, whoever's and whenever.
+  claim every name: Text {
+    @taken_actions.has(name) == @entries.any(entry => entry.event.what == :action(name))
+  }
 
 pub fn EventLog.new() -> EventLog {
   claim result.entries.size == 0
@@ -121,6 +126,7 @@ fn EventLog.add_row(edit self, experiments: [Experiment], row: Row) {
 
   if read_what(experiments, row) is some(what) {
     if what is :view(_, screen) { @viewed_screens.add(screen) }
+    if what is :action(name) { @taken_actions.add(name) }
     event = Event { time: at, what }
     @entries = proof_only(@entries + [Entry { customer, event }])
     @by_customer.get_or_insert(customer, []).push(event)

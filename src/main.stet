@@ -52,7 +52,7 @@ fn read_customers(described: [Experiment], files: [cli.File]) -> List<Customer> 
   log.into_customers()
 }
 
-// A name that the files spell differently would otherwise lose exposures without a trace.
+// A name that the files spell differently would otherwise lose exposures or actions silently.
 fn warn_of_misspellings(described: [Experiment], log: EventLog) {
   for name, rows in log.unknown_experiments {
     _ = tell(
@@ -65,6 +65,14 @@ fn warn_of_misspellings(described: [Experiment], log: EventLog) {
     for screen in experiment.screens {
       if not log.viewed_screens.has(screen) {
         _ = tell(0, "the logs have no view of \"{screen}\", a screen of \"{experiment.name}\"")
+      }
+    }
+  }
+
+  for experiment in described {
+    for action in Set.of(experiment.actions) {
+      if not log.taken_actions.has(action) {
+        _ = tell(0, "the logs have no action \"{action}\", an action of \"{experiment.name}\"")
       }
     }
   }

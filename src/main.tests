@@ -211,10 +211,11 @@ test "a reader that goes away ends the tool with 141" with scenarios {
   })
 }
 
+fn example() -> Experiment { experiments.parse(example_experiments.utf8_lossy())[0] }
+
 // Writes the example's experiment to x.json, with other terms.
 fn write_experiment(takes_effect: Rule, without_setting: Fallback = :control) {
-  example = experiments.parse(example_experiments.utf8_lossy())[0]
-  write_file("x.json", json.encode([Experiment { ..example, takes_effect, without_setting }]))
+  write_file("x.json", json.encode([Experiment { ..example(), takes_effect, without_setting }]))
 }
 
 test "a control that's viewed before the assignment exposes nobody" with scenarios {
@@ -401,5 +402,80 @@ test "a view of a downloaded control at the instant of the assignment counts" wi
 
       """
     expect run_command("x.json x.csv --customer ann") == printed(report)
+  })
+}
+
+test "an action that nobody took gets a warning" with scenarios {
+  with_tool(() => {
+    typo = Experiment { ..example(), takes_effect: :immediately, actions: ["transfer-sent"] }
+    write_file("x.json", json.encode([typo]))
+    write_file(
+      "x.csv",
+      header + """
+        2027-01-04T09:00:00Z,ann,,assign,transfer-form,classic
+        2027-01-04T10:01:00Z,ann,phone,view,transfer,
+        2027-01-04T10:02:00Z,ann,phone,action,transfer_sent,
+        """,
+    )
+    report = """
+      == transfer-form: classic (control) or guided (trial)
+      A setting takes effect as soon as it's downloaded.
+
+      Originally  Assigned  Clean  Mixed  Unexposed
+      classic            1      1      0          0
+      guided             0      0      0          0
+      Total              1      1      0          0
+
+      Mixed: 0 saw both designs, and 0 saw only the other one.
+      Unexposed: 0 had downloaded a setting.
+      Reassigned: 0, counted under their original design.
+
+      Actions: transfer-sent
+      Originally  Group      Before assignment  Before either  Under classic  Under guided
+      classic     clean                      0              0              0             0
+      classic     mixed                      0              0              0             0
+      classic     unexposed                  0              0              0             0
+      guided      clean                      0              0              0             0
+      guided      mixed                      0              0              0             0
+      guided      unexposed                  0              0              0             0
+
+      Mixed customers: 0
+
+      Acted before seeing either design: 0
+
+      Saw a design but were never assigned, so are in no total: 0
+
+      """
+    expect run_command("x.json x.csv") == CommandResult {
+      ..printed(report),
+      stderr: "exposure: the logs have no action \"transfer-sent\", an action of \"transfer-form\"\n",
+    }
+  })
+}
+
+test "each experiment warns once of an action, after the warnings about screens" with scenarios {
+  with_tool(() => {
+    form = Experiment { ..example(), actions: ["transfer", "transfer_sent", "transfer", "undo"] }
+    logo = Experiment { ..example(), name: "logo", screens: ["home"], actions: ["undo"] }
+    write_file("x.json", json.encode([form, logo]))
+    run = run_command("x.json log.csv {each("", "--json", "--customer ann")}")
+    expect run.exit_code == 0
+    expect run.stderr.lines() == [
+      `exposure: the logs have no view of "home", a screen of "logo"`,
+      `exposure: the logs have no action "transfer", an action of "transfer-form"`,
+      `exposure: the logs have no action "undo", an action of "transfer-form"`,
+      `exposure: the logs have no action "undo", an action of "logo"`,
+    ]
+  })
+}
+
+test "an action gets no warning if an outsider took it, even after the end" with scenarios {
+  with_tool(() => {
+    write_file("x.json", json.encode([
+      Experiment { ..example(), actions: ["undo"], ends: second(1) },
+    ]))
+    write_file("more.csv", "{header}{second(2)},zed,,action,undo,\n")
+    run = run_command("x.json {each("log.csv more.csv", "more.csv log.csv")}")
+    expect run.exit_code == 0 and run.stderr == ""
   })
 }
