@@ -67,6 +67,16 @@ such as `23:59:60Z`, is refused here and in `ends`.
 
 [NOTES.md](NOTES.md) says how ties and other unclear cases are decided.
 
+## Warnings
+These go to standard error, and change neither the output nor the exit code. There's one for:
+
+- each experiment that the logs have but the experiments file doesn't, whose rows are left out;
+- each of an experiment's screens that nobody viewed, and each of its actions that nobody took,
+  since the name may be misspelled;
+- each log that repeats actions from the logs before it on the command line, with the same customer,
+  name and instant. Rows have no ids, so the repeats are still counted. If your exports overlap, trim
+  them and run it again.
+
 ## Why a customer crossed over
 A crossover is a view of a different design from the one last seen, or a first view of the design
 that wasn't originally assigned. In the JSON, each has one of these causes.

@@ -29,6 +29,9 @@ pub type EventLog {
   pub readonly taken_actions: Set<Text> = Set(),
   // How many rows were left out, for each experiment that the experiments file doesn't have.
   pub readonly unknown_experiments: Map<Text, Int> = Map(),
+  // The action rows of the file that was added last, and those of the files before it.
+  latest_actions: List<Entry> = [],
+  earlier_actions: Set<Entry> = Set(),
   // Every event that's been read so far, from all the files.
   pub readonly entries: ProofOnly<List<Entry>> = proof_only([]),
 }
@@ -61,6 +64,9 @@ pub fn EventLog.add_file(edit self, experiments: [Experiment], text: Str) {
     @rows_accounted_for() == (old self).rows_accounted_for() + row_count(text)
   }
 
+  @earlier_actions.extend(@latest_actions)
+  @latest_actions.clear()
+
   var reader = csv.named_reader(text, ',') catch e { fail invalid_csv(e) }
   reader.rename_columns(name => name.trim().lower_ascii()) catch e { fail invalid_csv(e) }
   if columns.first_where(column => not reader.names.has(column)) is some(missing) {
@@ -77,6 +83,11 @@ pub fn EventLog.add_file(edit self, experiments: [Experiment], text: Str) {
 
     @add_row(experiments, row) catch e { fail InvalidLog { line: reader.line, reason: e.reason } }
   }
+}
+
+// How many action rows of the file that was added last are also in a file before it.
+pub fn EventLog.repeats(self) -> Int {
+  @latest_actions.count(action => @earlier_actions.has(action))
 }
 
 // Returns the customers in order of their ids.
@@ -126,8 +137,12 @@ fn EventLog.add_row(edit self, experiments: [Experiment], row: Row) {
 
   if read_what(experiments, row) is some(what) {
     if what is :view(_, screen) { @viewed_screens.add(screen) }
-    if what is :action(name) { @taken_actions.add(name) }
     event = Event { time: at, what }
+    if what is :action(name) {
+      @taken_actions.add(name)
+      @latest_actions.push(Entry { customer, event })
+    }
+
     @entries = proof_only(@entries + [Entry { customer, event }])
     @by_customer.get_or_insert(customer, []).push(event)
   } else {

@@ -120,3 +120,40 @@ test "a row is read under its own experiment, wherever that is in the file" {
   log.add_file(described, "{header}1970-01-01T00:00:01Z,ann,,assign,e{n},new{n}\n")
   expect log.into_customers()[0].events.map(event => event.what) == [:assign("e{n}", :trial)]
 }
+
+// Takes each file's rows, and returns how many of them are repeats.
+fn repeats(files: [Text]) -> List<Int> {
+  var log = EventLog.new(), counts = List<Int>()
+  for rows in files {
+    log.add_file([form()], header + rows)
+    counts.push(log.repeats())
+  }
+
+  counts
+}
+
+const sent = "1970-01-01T00:00:01Z,ann,phone,action,send,\n"
+
+test "a repeat can have another device, another way to write its time, and any name" {
+  expect repeats([sent, sent.replace("phone", each("phone", "tablet", ""))]) == [0, 1]
+  expect repeats([sent, sent.replace("00:00:01Z", each("01:00:01+01:00", "00:00:01.000Z"))])
+    == [0, 1]
+  expect repeats([sent.replace("send", "sign_out"), sent.replace("send", "sign_out")]) == [0, 1]
+}
+
+test "an action with another customer, name or instant isn't a repeat" {
+  expect repeats([sent, sent.replace("ann", each("bob", "Ann"))]) == [0, 0]
+  expect repeats([sent, sent.replace("send", each("cancel", "Send"))]) == [0, 0]
+  expect repeats([sent, sent.replace("01Z", each("01.000001Z", "01+01:00"))]) == [0, 0]
+}
+
+test "only actions are repeats" {
+  rows = one_of_each.trim_prefix(header)
+  expect repeats([rows, rows]) == [0, 1]
+  expect repeats([sent.replace("action", "view"), sent]) == [0, 0]
+}
+
+test "each row that any earlier file has is a repeat, but equal rows in one file aren't" {
+  expect repeats([sent.repeat(3), sent]) == [0, 1]
+  expect repeats(["", sent.repeat(2), "", sent.repeat(3), sent]) == [0, 0, 0, 3, 1]
+}

@@ -40,15 +40,18 @@ fn read_experiments(file: cli.File) -> List<Experiment> {
 }
 
 fn read_customers(described: [Experiment], files: [cli.File]) -> List<Customer> {
-  var log = EventLog.new()
+  var log = EventLog.new(), repeats = List<Int>()
   for file in files {
     text = read_text(file)
     log.add_file(described, text) catch e {
       fail Failure.invalid_input("{file.text()}:{e.line}: {e.reason}")
     }
+
+    repeats.push(log.repeats())
   }
 
   warn_of_misspellings(described, log)
+  warn_of_overlaps(files, repeats)
   log.into_customers()
 }
 
@@ -74,6 +77,16 @@ fn warn_of_misspellings(described: [Experiment], log: EventLog) {
       if not log.taken_actions.has(action) {
         _ = tell(0, "the logs have no action \"{action}\", an action of \"{experiment.name}\"")
       }
+    }
+  }
+}
+
+// Rows have no ids, so an action that's in two exports can't be told from one that was taken twice.
+fn warn_of_overlaps(files: [cli.File], repeats: [Int]) {
+  for index, file in files {
+    if repeats[index] > 0 {
+      actions = repeats[index].with_noun("action")
+      _ = tell(0, "{file.text()} repeats {actions} from earlier files, and each repeat is counted")
     }
   }
 }

@@ -479,3 +479,71 @@ test "an action gets no warning if an outsider took it, even after the end" with
     expect run.exit_code == 0 and run.stderr == ""
   })
 }
+
+test "an action that's in two logs counts twice, with a warning" with scenarios {
+  with_tool(() => {
+    write_experiment(:immediately)
+    write_file(
+      "monday.csv",
+      header + """
+        2027-01-04T09:00:00Z,ann,,assign,transfer-form,classic
+        2027-01-04T10:01:00Z,ann,phone,view,transfer,
+        2027-01-04T10:02:00Z,ann,phone,action,transfer_sent,
+        """,
+    )
+    write_file(
+      "tuesday.csv",
+      header + """
+        2027-01-04T11:02:00+01:00,ann,,action,transfer_sent,
+        2027-01-04T10:30:00Z,ann,phone,action,transfer_sent,
+        """,
+    )
+    report = """
+      == transfer-form: classic (control) or guided (trial)
+      A setting takes effect as soon as it's downloaded.
+
+      ann: originally classic, clean, saw only classic
+        2027-01-04T09:00:00Z assigned classic
+
+      Exposed to classic from 2027-01-04T10:01:00Z on
+        1 view, on phone
+        2027-01-04T10:02:00Z transfer_sent
+        2027-01-04T10:02:00Z transfer_sent
+        2027-01-04T10:30:00Z transfer_sent
+
+      """
+    expect run_command("x.json monday.csv tuesday.csv --customer ann") == CommandResult {
+      ..printed(report),
+      stderr: "exposure: tuesday.csv repeats 1 action from earlier files, and each repeat is counted\n",
+    }
+  })
+}
+
+test "repeats are the last warnings, and change no result" with scenarios {
+  with_tool(() => {
+    typos = Experiment {
+      ..example(),
+      screens: ["transfer", "home"],
+      actions: ["transfer_sent", "undo"],
+    }
+
+    write_file("x.json", json.encode([typos]))
+    sent = "2027-01-04T12:02:00Z,ann,,action,transfer_sent,\n"
+    unknown = "2027-01-04T08:00:00Z,fay,,assign,logo,red\n"
+    write_file("b.csv", header + sent.repeat(1200))
+    write_file("a.csv", header + unknown + sent.repeat(2))
+    write_file("all.csv", example_events.utf8_lossy() + sent.repeat(1204))
+
+    option = each("", "--json", "--customer ann")
+    run = run_command("x.json log.csv b.csv a.csv a.csv {option}")
+    expect run.exit_code == 0 and run.stdout == run_command("x.json all.csv {option}").stdout
+    expect run.stderr.lines() == [
+      `exposure: left out 2 rows for "logo", which isn't in the experiments file`,
+      `exposure: the logs have no view of "home", a screen of "transfer-form"`,
+      `exposure: the logs have no action "undo", an action of "transfer-form"`,
+      "exposure: b.csv repeats 1,200 actions from earlier files, and each repeat is counted",
+      "exposure: a.csv repeats 2 actions from earlier files, and each repeat is counted",
+      "exposure: a.csv repeats 2 actions from earlier files, and each repeat is counted",
+    ]
+  })
+}

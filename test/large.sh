@@ -35,6 +35,12 @@ grep -qx 'guided clean 0 50,000 0 50,000' squeezed
 [ "$(grep -c ', mixed, saw both designs$' report)" = 25001 ]
 [ "$(grep -c '^    2027.*Z saw ' report)" = 150000 ]
 
+# Each of its 300,000 actions is a repeat if the log is given twice.
+"$PROGRAM" experiments.json events.csv events.csv 2> warnings | tr -s ' ' > squeezed
+grep -qx 'guided clean 0 100,000 0 100,000' squeezed
+[ "$(cat warnings)" = \
+  'exposure: events.csv repeats 300,000 actions from earlier files, and each repeat is counted' ]
+
 "$PROGRAM" experiments.json events.csv --customer busy > timeline
 [ "$(grep -c '^Exposed to' timeline)" = 100000 ]
 

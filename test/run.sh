@@ -21,4 +21,11 @@ if [ -w /dev/full ]; then
   "$PROGRAM" "$example/experiments.json" "$example/events.csv" > /dev/full 2> err || code=$?
   [ "$code" = 3 ]
   grep -qF 'the output is incomplete' err
+
+  # A warning that couldn't be written changes neither the report nor the exit code.
+  "$PROGRAM" "$example/experiments.json" "$example/events.csv" "$example/events.csv" > out 2> err
+  [ -s err ]
+  "$PROGRAM" "$example/experiments.json" "$example/events.csv" "$example/events.csv" \
+    > unwarned 2> /dev/full
+  diff out unwarned
 fi
