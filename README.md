@@ -101,6 +101,9 @@ it ends.
   download for an unknown experiment is left out. Reading a file keeps the earlier files' events.
 - An id is one customer, however many files it's in. They have each of their events once, in time
   order, with different kinds at one instant in the order that NOTES.md gives.
+- An action's name is recorded as taken only if an action row has it, and always if one does.
+- A file's number of repeats is the number of its action rows that have the same customer, name and
+  instant as one in an earlier file. Those rows become events like any other.
 
 **What a customer saw**
 - The replay finds exactly the views that count under the experiment's rules, each with the design

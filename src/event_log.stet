@@ -23,6 +23,10 @@ pub spec fn events_of(entries: [Entry], customer: Text) -> [Event] {
   entries.filter(entry => entry.customer == customer).map(entry => entry.event)
 }
 
+pub spec fn actions_of(entries: [Entry]) -> [Entry] {
+  entries.filter(entry => entry.event.what is :action(_))
+}
+
 pub type EventLog {
   by_customer: Map<Text, List<Event>> = Map(),
   pub readonly viewed_screens: Set<Text> = Set(),
@@ -39,6 +43,10 @@ pub type EventLog {
   // An action has been taken if any row names it, whoever's and whenever.
   claim every name: Text {
     @taken_actions.has(name) == @entries.any(entry => entry.event.what == :action(name))
+  }
+  // Every action that's been read is kept for finding repeats, and nothing else is.
+  claim every entry: Entry {
+    (@earlier_actions.has(entry) or @latest_actions.has(entry)) == actions_of(@entries).has(entry)
   }
 
 pub fn EventLog.new() -> EventLog {
@@ -64,6 +72,13 @@ pub fn EventLog.add_file(edit self, experiments: [Experiment], text: Str) {
     @rows_accounted_for() == (old self).rows_accounted_for() + row_count(text)
   }
 
+  // The repeats are this file's action rows whose customer, name and instant are in an earlier
+  // file.
+  claim if succeeds {
+    @repeats()
+      == actions_of(@entries[(old @entries).size..]).count(action => (old @entries).has(action))
+  }
+
   @earlier_actions.extend(@latest_actions)
   @latest_actions.clear()
 
@@ -76,6 +91,11 @@ pub fn EventLog.add_file(edit self, experiments: [Experiment], text: Str) {
   while reader.next() catch e { fail invalid_csv(e) } {
     invariant @rows_accounted_for() + csv.table_of(reader.remaining(), ',').size
       == (old self).rows_accounted_for() + row_count(text)
+    invariant (old @entries).is_prefix_of(@entries)
+    invariant @latest_actions == actions_of(@entries[(old @entries).size..])
+    invariant every entry: Entry {
+      @earlier_actions.has(entry) == actions_of(old @entries).has(entry)
+    }
 
     row = reader.decode<Row>(csv.RecordOptions { trim_cells: true }) catch e {
       fail InvalidLog { line: e.line, reason: "{e.message}" }
@@ -83,6 +103,12 @@ pub fn EventLog.add_file(edit self, experiments: [Experiment], text: Str) {
 
     @add_row(experiments, row) catch e { fail InvalidLog { line: reader.line, reason: e.reason } }
   }
+
+  proof count_same(
+    @latest_actions,
+    action => @earlier_actions.has(action),
+    action => (old @entries).has(action),
+  )
 }
 
 // How many action rows of the file that was added last are also in a file before it.
@@ -124,6 +150,7 @@ fn EventLog.add_row(edit self, experiments: [Experiment], row: Row) {
   }
 
   claim if succeeds { @rows_accounted_for() == (old self).rows_accounted_for() + 1 }
+  claim @latest_actions == old @latest_actions + actions_of(@entries[(old @entries).size..])
 
   at = time.parse(row.time) else fail InvalidRow {
     reason: "the time \"{row.time}\" isn't like 2027-01-04T09:30:00Z or 2027-01-04T10:30:00+01:00",
