@@ -65,6 +65,10 @@ such as `23:59:60Z`, is refused here and in `ends`.
 | `view` | required | the screen | blank |
 | `action` | not used | the action | blank |
 
+Log fractions of a second if you can. Logs in whole seconds can put a view on the wrong side of a
+download: one that came just before it, in the same second, is taken to have come after it, and so
+may be given the wrong design.
+
 [NOTES.md](NOTES.md) says how ties and other unclear cases are decided.
 
 ## Warnings
