@@ -33,6 +33,8 @@ pub spec fn is_on(device: Text, event: Event) -> Bool {
 
 // The customer's assignment, after these events.
 pub spec fn assigned(experiment: Experiment, events: [Event]) -> Design? {
+  claim (result is not none) == is_assigned(experiment, events)
+
   last = events.last() else return none
   if is_assignment_in(experiment, last) and last.what is :assign(_, design) { return design }
   assigned(experiment, events[..events.size - 1])
