@@ -19,6 +19,11 @@ None. The owner has settled the earlier ones, and the answers are below.
 12. No view of the trial is ever missed, and nor is any view of a design after the customer was
     assigned or saw the trial, while the experiment runs.
 13. A warning never changes a result.
+14. Each comparison has exactly the customers that the report's totals give it, under their original
+    design, whatever they did and whatever the time limit.
+15. The causes add up to each design's mixed customers.
+16. Nobody counts as acting twice, or by an action from before their first assignment, or, among the
+    exposed and the clean, by one that's credited to no design.
 
 ## Other rules
 
@@ -56,6 +61,23 @@ None. The owner has settled the earlier ones, and the answers are below.
 - The actions of someone who was never assigned are in no table. If the customer saw a design, their
   actions are in the JSON. If not, only `--customer` shows them.
 
+### Comparing the designs
+- An action at the instant of the first assignment counts. One at the instant of the first exposure
+  is credited to no design, so it counts only in `assigned`. One at the instant that the time limit
+  runs out doesn't count.
+- An action before the first assignment never counts, even if it's credited to a design.
+- With a time limit, someone who first saw a design late can have acted in `exposed` but not in
+  `assigned`, since they start later there.
+- An action that's listed twice gets one table, where it's first listed.
+- Figures are worked out exactly, and rounded only to print: to one decimal, with halves away from
+  zero. So a difference can be 0.1 away from that of the two printed rates, and in very large groups
+  an "Uneven" line can give two shares that print alike.
+- Differences and interval ends have a sign, unless they round to `0.0`. Numbers of customers have
+  commas, as in the report.
+- An "Uneven" line names the control first, whichever share is larger. An interval that ends exactly
+  at zero doesn't leave it out.
+- The time limit changes neither the "Uneven" lines nor the causes.
+
 ### Ties
 - Events with the same time go in this order: assignments, launches, downloads, actions and views.
   So an action isn't credited to a view at the same instant, and a download waits for the launch
@@ -77,7 +99,7 @@ None. The owner has settled the earlier ones, and the answers are below.
 - Customers are listed in the byte order of their ids, and times are printed in UTC.
 
 ### Warnings
-They go to standard error in this order, also with `--customer` and `--json`.
+They go to standard error in this order, also with `--customer`, `--json` and `--compare`.
 - Rows for an experiment that isn't in the experiments file are left out, with a warning.
 - An experiment's screen that nobody viewed gets a warning.
 - An experiment's action that no action row names, whoever's and whenever, gets one warning, even if
