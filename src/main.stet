@@ -1,9 +1,10 @@
-// exposure EXPERIMENTS EVENTS... [--customer ID | --json]
+// exposure EXPERIMENTS EVENTS... [--customer ID | --json | --compare]
 //
 // Reads the files, and prints the report. Nothing is printed unless all of the input is valid.
 import cli
 import io
 import system
+import ./compare { compare }
 import ./event_log { EventLog }
 import ./events { Customer }
 import ./experiments { Experiment }
@@ -19,7 +20,11 @@ data Options {
   events: Files,
   customer: Text?,  // show this customer's exposure periods and actions
   json: Bool,       // print every customer's results, as a line of JSON for each experiment
-} where customer is none or not json, "--customer and --json can't be used together"
+  compare: Bool,    // compare how many customers acted under each design, in place of the report
+}
+  where customer is none or not json, "--customer and --json can't be used together",
+    not compare or (customer is none and not json),
+    "--compare can't be used with --customer or --json"
 
 type Files = List<cli.File> where it.size > 0
 
@@ -102,6 +107,12 @@ fn render(options: Options, described: [Experiment], customers: [Customer]) -> T
 
   if options.json {
     return described.map(experiment => export(experiment, rebuild(experiment, customers))).join("")
+  }
+
+  if options.compare {
+    return described
+      .map(experiment => compare(experiment, rebuild(experiment, customers)))
+      .join("\n")
   }
 
   described.map(experiment => report(experiment, rebuild(experiment, customers))).join("\n")

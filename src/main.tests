@@ -458,7 +458,7 @@ test "each experiment warns once of an action, after the warnings about screens"
     form = Experiment { ..example(), actions: ["transfer", "transfer_sent", "transfer", "undo"] }
     logo = Experiment { ..example(), name: "logo", screens: ["home"], actions: ["undo"] }
     write_file("x.json", json.encode([form, logo]))
-    run = run_command("x.json log.csv {each("", "--json", "--customer ann")}")
+    run = run_command("x.json log.csv {each("", "--json", "--customer ann", "--compare")}")
     expect run.exit_code == 0
     expect run.stderr.lines() == [
       `exposure: the logs have no view of "home", a screen of "logo"`,
@@ -534,7 +534,7 @@ test "repeats are the last warnings, and change no result" with scenarios {
     write_file("a.csv", header + unknown + sent.repeat(2))
     write_file("all.csv", example_events.utf8_lossy() + sent.repeat(1204))
 
-    option = each("", "--json", "--customer ann")
+    option = each("", "--json", "--customer ann", "--compare")
     run = run_command("x.json log.csv b.csv a.csv a.csv {option}")
     expect run.exit_code == 0 and run.stdout == run_command("x.json all.csv {option}").stdout
     expect run.stderr.lines() == [
@@ -545,5 +545,84 @@ test "repeats are the last warnings, and change no result" with scenarios {
       "exposure: a.csv repeats 2 actions from earlier files, and each repeat is counted",
       "exposure: a.csv repeats 2 actions from earlier files, and each repeat is counted",
     ]
+  })
+}
+
+test "--compare has one table for each action, with dashes for an empty side" with scenarios {
+  with_tool(() => {
+    form = Experiment {
+      ..example(),
+      takes_effect: :immediately,
+      actions: ["transfer_sent", "called_support", "transfer_sent"],
+    }
+
+    logo = Experiment {
+      name: "logo",
+      control: "blue",
+      trial: "green",
+      takes_effect: :immediately,
+      without_setting: :neither,
+      screens: ["home"],
+      actions: ["transfer_sent"],
+    }
+
+    write_file("x.json", json.encode([form, logo]))
+    write_file(
+      "x.csv",
+      header + """
+        2027-01-04T09:00:00Z,ann,,assign,transfer-form,classic
+        2027-01-04T10:00:00Z,ann,phone,view,transfer,
+        2027-01-04T09:00:00Z,bob,,assign,transfer-form,guided
+        2027-01-04T09:30:00Z,bob,phone,download,transfer-form,
+        2027-01-04T10:01:00Z,bob,phone,action,transfer_sent,
+        2027-01-04T09:00:00Z,bob,,assign,logo,green
+        2027-01-04T09:30:00Z,bob,phone,download,logo,
+        2027-01-04T09:31:00Z,bob,phone,view,home,
+        """,
+    )
+    report = """
+      == transfer-form: classic (control) or guided (trial)
+      A setting takes effect as soon as it's downloaded.
+
+      Customers who took transfer_sent
+      Among     classic  Acted  Rate  guided  Acted    Rate  Difference     95% interval
+      assigned        1      0  0.0%       1      1  100.0%      +100.0  -42.1 to +100.0
+      exposed         1      0  0.0%       0      0       -           -                -
+      clean           1      0  0.0%       0      0       -           -                -
+
+      Customers who took called_support
+      Among     classic  Acted  Rate  guided  Acted  Rate  Difference    95% interval
+      assigned        1      0  0.0%       1      0  0.0%         0.0  -75.4 to +75.4
+      exposed         1      0  0.0%       0      0     -           -               -
+      clean           1      0  0.0%       0      0     -           -               -
+
+      == logo: blue (control) or green (trial)
+      A setting takes effect as soon as it's downloaded.
+
+      Customers who took transfer_sent
+      Among     blue  Acted  Rate  green  Acted    Rate  Difference  95% interval
+      assigned     0      0     -      1      1  100.0%           -             -
+      exposed      0      0     -      1      1  100.0%           -             -
+      clean        0      0     -      1      1  100.0%           -             -
+
+      """
+    expect run_command("x.json x.csv --compare") == CommandResult {
+      ..printed(report),
+      stderr: "exposure: the logs have no action \"called_support\", an action of \"transfer-form\"\n",
+    }
+  })
+}
+
+fn expect_wrong_option(options: Str, message: Str) {
+  run = run_command("e.json log.csv {options}")
+  expect run.exit_code == 2 and run.stdout == "" and run.stderr.contains(message)
+}
+
+test "--compare can't be used with --customer or --json" with scenarios {
+  with_tool(() => {
+    expect_wrong_option(
+      "--compare {each("--json", "--customer ann")}",
+      "--compare can't be used with --customer or --json",
+    )
   })
 }

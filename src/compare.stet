@@ -1,0 +1,75 @@
+// What --compare prints for one experiment.
+import unicode
+import ./comparisons { Comparison, count_acted }
+import ./experiments { Experiment }
+import ./outcomes { Outcome }
+import ./shares { Share, Tenths, difference, interval }
+import ./wording { heading, line }
+
+const z_for_95_percent = 196  // in hundredths
+
+pub fn compare(experiment: Experiment, outcomes: [Outcome]) -> Text {
+  var sections: List<Text> = [heading(experiment)]
+  for name in Set.of(experiment.actions) {
+    sections.push(action_section(experiment, outcomes, name))
+  }
+
+  sections.join("\n")
+}
+
+fn action_section(experiment: Experiment, outcomes: [Outcome], name: Str) -> Text {
+  var rows: List<List<Text>> = [
+    [
+      "Among",
+      experiment.control,
+      "Acted",
+      "Rate",
+      experiment.trial,
+      "Acted",
+      "Rate",
+      "Difference",
+      "95% interval",
+    ],
+  ]
+  for comparison in Comparison.all {
+    control = count_acted(outcomes, :control, comparison, name)
+    trial = count_acted(outcomes, :trial, comparison, name)
+    label: List<Text> = [comparison.name]
+    rows.push(label + side_cells(control) + side_cells(trial) + difference_cells(control, trial))
+  }
+
+  line("Customers who took {name}") + unicode.format_table(rows, [
+    :left,
+    :right,
+    :right,
+    :right,
+    :right,
+    :right,
+    :right,
+    :right,
+    :right,
+  ])
+}
+
+fn side_cells(acted: Share) -> List<Text> {
+  [acted.whole.with_commas(), acted.part.with_commas(), percentage(acted)]
+}
+
+fn difference_cells(control: Share, trial: Share) -> List<Text> {
+  points = difference(control, trial) else return ["-", "-"]
+  (low, high) =
+    interval(control, trial, z_for_95_percent)?.ends() else panic("both sides have customers")
+  [signed(points), "{signed(low)} to {signed(high)}"]
+}
+
+fn percentage(share: Share) -> Text {
+  rate = share.rate() else return "-"
+  "{unsigned(rate)}%"
+}
+
+fn signed(tenths: Tenths) -> Text {
+  sign = if tenths > 0 { "+" } else if tenths < 0 { "-" } else { "" }
+  "{sign}{unsigned(tenths)}"
+}
+
+fn unsigned(tenths: Tenths) -> Text { "{tenths.abs() / 10}.{tenths.abs() % 10}" }
