@@ -1,6 +1,6 @@
 // What --compare prints for one experiment.
 import unicode
-import ./comparisons { Comparison, count_acted }
+import ./comparisons { Comparison, count_acted, count_causes }
 import ./experiments { Experiment }
 import ./outcomes { Outcome }
 import ./shares { Share, Tenths, difference, interval }
@@ -14,7 +14,8 @@ pub fn compare(experiment: Experiment, outcomes: [Outcome]) -> Text {
     sections.push(action_section(experiment, outcomes, name))
   }
 
-  sections.join("\n")
+  sections.push(causes_section(experiment, outcomes))
+  sections.filter(section => not section.is_empty()).join("\n")
 }
 
 fn action_section(experiment: Experiment, outcomes: [Outcome], name: Str) -> Text {
@@ -60,6 +61,18 @@ fn difference_cells(control: Share, trial: Share) -> List<Text> {
   (low, high) =
     interval(control, trial, z_for_95_percent)?.ends() else panic("both sides have customers")
   [signed(points), "{signed(low)} to {signed(high)}"]
+}
+
+fn causes_section(experiment: Experiment, outcomes: [Outcome]) -> Text {
+  counts = count_causes(outcomes)
+  if counts.is_empty() { return "" }
+
+  var rows: List<List<Text>> = [["First crossover", experiment.control, experiment.trial]]
+  for count in counts {
+    rows.push([count.cause.name, count.control.with_commas(), count.trial.with_commas()])
+  }
+
+  line("Why customers were mixed") + unicode.format_table(rows, [:left, :right, :right])
 }
 
 fn percentage(share: Share) -> Text {

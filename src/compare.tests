@@ -15,3 +15,25 @@ test "counts have commas, and what rounds to zero has no sign" {
     .has("assigned 2,003 2,000 99.9% 2,000 2,000 100.0% +0.1 -0.1 to +0.4")
   expect signed(0) == "0.0" and signed(-1) == "-0.1" and signed(1000) == "+100.0"
 }
+
+test "each mixed customer is counted by their first crossover, in README.md's order" {
+  lines = lines_for([
+    (1, "download phone new, view phone, assign old, view tablet"),
+    (2, "assign old, download phone new, view phone, view tablet"),
+    (3, "download phone old, assign new, view phone"),
+    (1200, "assign new, view phone, download phone, view phone"),
+    (4, "assign old, view phone, assign new, download phone, view phone"),
+    (5, "assign new, assign old, view phone"),
+    (6, "download phone new, view phone, view tablet"),
+    (7, "assign old, view phone"),
+  ])
+  expect lines.last_items(7) == [
+    "Why customers were mixed",
+    "First crossover old new",
+    "new_assignment 4 5",
+    "no_setting 0 1,200",
+    "old_setting 0 3",
+    "wrong_download 2 0",
+    "not_assigned 1 0",
+  ]
+}

@@ -1,4 +1,5 @@
-// Who is in each comparison of the two designs, and which of them acted.
+// Who is in each comparison of the two designs, which of them acted, and why some were mixed.
+import ./crossovers { CauseCode, find_crossovers }
 import ./experiments { Design }
 import ./outcomes { Outcome, Standing }
 import ./shares { Share }
@@ -40,4 +41,34 @@ pub fn count_acted(
     ),
     whole: outcomes.count(outcome => is_member(outcome, original, comparison)),
   }
+}
+
+// How many of each design's mixed customers first crossed over for this cause.
+pub data CauseCount { cause: CauseCode, control: Int, trial: Int }
+
+// Leaves out a cause that nobody has.
+pub fn count_causes(outcomes: [Outcome]) -> List<CauseCount> {
+  control = first_causes(outcomes, :control)
+  trial = first_causes(outcomes, :trial)
+  CauseCode.all
+    .map(cause => CauseCount {
+      cause,
+      control: control.count(each => each == cause),
+      trial: trial.count(each => each == cause),
+    })
+    .filter(count => count.control > 0 or count.trial > 0)
+}
+
+// Returns one cause for each of the design's mixed customers.
+fn first_causes(outcomes: [Outcome], original: Design) -> List<CauseCode> {
+  var causes = List<CauseCode>()
+  for outcome in outcomes {
+    if outcome.original() != original or outcome.standing() != :mixed { continue }
+
+    crossovers = find_crossovers(original, outcome.periods)
+    first = crossovers.first() else panic("a mixed customer has a crossover")
+    causes.push(first.cause.code())
+  }
+
+  causes
 }

@@ -15,16 +15,27 @@ pub type Cause =
   | old_setting(assigned: Moment)
   | wrong_download
 
-pub fn Cause.code(self) -> Str {
+// A cause without its details, as the JSON names it. They're in README.md's order.
+pub type CauseCode =
+  | new_assignment
+  | caught_up
+  | other_device
+  | held_back
+  | no_setting
+  | old_setting
+  | wrong_download
+  | not_assigned
+
+pub fn Cause.code(self) -> CauseCode {
   match self {
-    :new_assignment(_) => "new_assignment"
-    :other_device(_) => "other_device"
-    :caught_up => "caught_up"
-    :not_assigned => "not_assigned"
-    :held_back(_) => "held_back"
-    :no_setting => "no_setting"
-    :old_setting(_) => "old_setting"
-    :wrong_download => "wrong_download"
+    :new_assignment(_) => :new_assignment
+    :other_device(_) => :other_device
+    :caught_up => :caught_up
+    :not_assigned => :not_assigned
+    :held_back(_) => :held_back
+    :no_setting => :no_setting
+    :old_setting(_) => :old_setting
+    :wrong_download => :wrong_download
   }
 }
 

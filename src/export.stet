@@ -80,7 +80,7 @@ fn customer_record(experiment: Experiment, outcome: Outcome) -> CustomerRecord {
       time: sighting.time,
       device: sighting.device,
       design: experiment.design_name(sighting.design),
-      cause: crossover.cause.code(),
+      cause: crossover.cause.code().name,
       explanation: explain(experiment, outcome, crossover),
     }
   })

@@ -9,6 +9,7 @@ import ./samples { header, second }
 const example_experiments: [u8] = embed "../example/experiments.json"
 const example_events: [u8] = embed "../example/events.csv"
 const example_report: [u8] = embed "../example/report.txt"
+const example_comparison: [u8] = embed "../example/comparison.txt"
 
 fn with_tool(scene: fn()) {
   files = [("e.json", example_experiments), ("log.csv", example_events)]
@@ -624,5 +625,77 @@ test "--compare can't be used with --customer or --json" with scenarios {
       "--compare {each("--json", "--customer ann")}",
       "--compare can't be used with --customer or --json",
     )
+  })
+}
+
+test "the example's comparison" with scenarios {
+  with_tool(() => {
+    expect run_command("e.json log.csv --compare") == printed(example_comparison)
+  })
+}
+
+test "--compare counts a customer once, and only by an action that counts" with scenarios {
+  with_tool(() => {
+    write_experiment(:immediately)
+    write_file(
+      "x.csv",
+      header + """
+        2027-01-04T08:00:00Z,ann,phone,action,transfer_sent,
+        2027-01-04T09:00:00Z,ann,,assign,transfer-form,classic
+        2027-01-04T10:00:00Z,ann,phone,view,transfer,
+        2027-01-04T09:00:00Z,bob,,assign,transfer-form,classic
+        2027-01-04T09:00:00Z,bob,phone,action,transfer_sent,
+        2027-01-04T09:00:00Z,cy,,assign,transfer-form,classic
+        2027-01-04T10:00:00Z,cy,phone,view,transfer,
+        2027-01-04T10:00:00Z,cy,phone,action,transfer_sent,
+        2027-01-04T09:00:00Z,dee,,assign,transfer-form,classic
+        2027-01-04T10:00:00Z,dee,phone,view,transfer,
+        2027-01-04T10:01:00Z,dee,phone,action,transfer_sent,
+        2027-01-04T10:02:00Z,dee,phone,action,transfer_sent,
+        2027-01-05T10:02:00Z,dee,phone,action,transfer_sent,
+        2027-01-04T09:00:00Z,eli,,assign,transfer-form,classic
+        2027-01-04T10:00:00Z,eli,,assign,transfer-form,guided
+        2027-01-04T11:00:00Z,eli,phone,download,transfer-form,
+        2027-01-04T11:01:00Z,eli,phone,view,transfer,
+        2027-01-04T11:02:00Z,eli,phone,action,transfer_sent,
+        2027-01-04T09:00:00Z,fay,,assign,transfer-form,guided
+        2027-01-04T10:00:00Z,fay,phone,view,transfer,
+        2027-01-04T10:01:00Z,fay,phone,action,transfer_sent,
+        2027-01-04T11:00:00Z,fay,phone,download,transfer-form,
+        2027-01-04T11:01:00Z,fay,phone,view,transfer,
+        2027-01-04T08:00:00Z,gus,phone,download,transfer-form,guided
+        2027-01-04T08:01:00Z,gus,phone,view,transfer,
+        2027-01-04T08:02:00Z,gus,phone,action,transfer_sent,
+        2027-01-04T09:00:00Z,gus,,assign,transfer-form,guided
+        2027-01-04T09:00:00Z,hal,,assign,transfer-form,guided
+        2027-01-04T10:00:00Z,hal,phone,download,transfer-form,
+        2027-01-04T10:01:00Z,hal,phone,view,transfer,
+        2027-01-04T10:02:00Z,hal,phone,action,transfer_sent,
+        2027-01-04T08:00:00Z,ivy,phone,download,transfer-form,guided
+        2027-01-04T08:01:00Z,ivy,phone,view,transfer,
+        2027-01-04T10:02:00Z,ivy,phone,action,transfer_sent,
+        2027-01-04T08:00:00Z,jo,phone,download,transfer-form,guided
+        2027-01-04T08:01:00Z,jo,phone,view,transfer,
+        2027-01-04T09:00:00Z,jo,,assign,transfer-form,classic
+        """,
+    )
+    report = """
+      == transfer-form: classic (control) or guided (trial)
+      A setting takes effect as soon as it's downloaded.
+
+      Customers who took transfer_sent
+      Among     classic  Acted   Rate  guided  Acted   Rate  Difference    95% interval
+      assigned        6      4  66.7%       3      2  66.7%         0.0  -57.0 to +52.0
+      exposed         5      2  40.0%       3      2  66.7%       +26.7  -39.3 to +73.6
+      clean           3      1  33.3%       2      1  50.0%       +16.7  -55.2 to +75.2
+
+      Why customers were mixed
+      First crossover  classic  guided
+      new_assignment         1       0
+      no_setting             0       1
+      not_assigned           1       0
+
+      """
+    expect run_command("x.json x.csv --compare") == printed(report)
   })
 }
