@@ -1,12 +1,14 @@
 // What --compare prints for one experiment.
 import unicode
-import ./comparisons { Comparison, count_acted, count_causes }
+import ./comparisons { Comparison, count_acted, count_causes, count_included }
 import ./experiments { Experiment }
 import ./outcomes { Outcome }
 import ./shares { Share, Tenths, difference, interval }
 import ./wording { heading, line }
 
-const z_for_95_percent = 196  // in hundredths
+// The intervals' margins, in hundredths of a standard error.
+const z_for_95_percent = 196
+const z_for_uneven = 329
 
 pub fn compare(experiment: Experiment, outcomes: [Outcome]) -> Text {
   var sections: List<Text> = [heading(experiment)]
@@ -14,6 +16,9 @@ pub fn compare(experiment: Experiment, outcomes: [Outcome]) -> Text {
     sections.push(action_section(experiment, outcomes, name))
   }
 
+  sections.push(
+    uneven_line(experiment, outcomes, :exposed) + uneven_line(experiment, outcomes, :clean)
+  )
   sections.push(causes_section(experiment, outcomes))
   sections.filter(section => not section.is_empty()).join("\n")
 }
@@ -61,6 +66,18 @@ fn difference_cells(control: Share, trial: Share) -> List<Text> {
   (low, high) =
     interval(control, trial, z_for_95_percent)?.ends() else panic("both sides have customers")
   [signed(points), "{signed(low)} to {signed(high)}"]
+}
+
+fn uneven_line(experiment: Experiment, outcomes: [Outcome], comparison: Comparison) -> Text {
+  control = count_included(outcomes, :control, comparison)
+  trial = count_included(outcomes, :trial, comparison)
+  gap = interval(control, trial, z_for_uneven) else return ""
+  if not gap.leaves_out_zero() { return "" }
+
+  line(
+    "Uneven: {percentage(control)} of {experiment.control} are {comparison.name}, "
+      + "but {percentage(trial)} of {experiment.trial}, so that comparison may mislead."
+  )
 }
 
 fn causes_section(experiment: Experiment, outcomes: [Outcome]) -> Text {

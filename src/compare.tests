@@ -37,3 +37,19 @@ test "each mixed customer is counted by their first crossover, in README.md's or
     "not_assigned 1 0",
   ]
 }
+
+fn uneven_lines(groups: [(Int, Str)]) -> List<Text> {
+  lines_for(groups).filter(each => each.starts_with("Uneven"))
+}
+
+test "each comparison is judged uneven by itself, whichever design has the larger share" {
+  clean_trial = "assign new, download phone, view phone"
+  expect uneven_lines([(20, "assign old, download phone new, view phone"), (20, clean_trial)])
+    == ["Uneven: 0.0% of old are clean, but 100.0% of new, so that comparison may mislead."]
+  expect uneven_lines([(20, "assign old"), (20, "assign new, view phone")])
+    == ["Uneven: 0.0% of old are exposed, but 100.0% of new, so that comparison may mislead."]
+}
+
+test "groups aren't uneven unless both designs have someone assigned" {
+  expect uneven_lines([(50, each("assign old", "assign old, view phone", "assign new"))]) == []
+}

@@ -19,6 +19,10 @@ fn is_member(outcome: Outcome, original: Design, comparison: Comparison) -> Bool
     and includes(comparison, standing)
 }
 
+fn count_members(outcomes: [Outcome], original: Design, comparison: Comparison) -> Size {
+  outcomes.count(outcome => is_member(outcome, original, comparison))
+}
+
 fn has_acted(outcome: Outcome, comparison: Comparison, name: Str) -> Bool {
   assignment = outcome.assignments.first() else return false
   outcome.actions.any(
@@ -39,7 +43,15 @@ pub fn count_acted(
     part: outcomes.count(
       outcome => is_member(outcome, original, comparison) and has_acted(outcome, comparison, name)
     ),
-    whole: outcomes.count(outcome => is_member(outcome, original, comparison)),
+    whole: count_members(outcomes, original, comparison),
+  }
+}
+
+// How many of the design's assigned customers are in the comparison.
+pub fn count_included(outcomes: [Outcome], original: Design, comparison: Comparison) -> Share {
+  Share {
+    part: count_members(outcomes, original, comparison),
+    whole: count_members(outcomes, original, :assigned),
   }
 }
 

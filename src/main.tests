@@ -699,3 +699,53 @@ test "--compare counts a customer once, and only by an action that counts" with 
     expect run_command("x.json x.csv --compare") == printed(report)
   })
 }
+
+// Each of these customers has the same rows, which are given as "09:00,,assign,form,old".
+fn group_rows(prefix: Str, first: Int, last: Int, rows: [Str]) -> Text {
+  var text = ""
+  for number in first..=last {
+    for row in rows {
+      (time, some(rest)) = row.cut(',') else panic("that isn't a row")
+      text += "2027-01-04T{time}:00Z,{prefix}{number.zero_pad(2)},{rest}\n"
+    }
+  }
+
+  text
+}
+
+test "--compare warns of uneven groups" with scenarios {
+  with_tool(() => {
+    write_file(
+      "x.csv",
+      header
+        + group_rows("c", 0, 15, [
+          "09:00,,assign,transfer-form,classic", "10:00,phone,view,transfer,",
+        ])
+        + group_rows("c", 0, 0, ["10:01,phone,action,transfer_sent,"])
+        + group_rows("g", 0, 15, ["09:00,,assign,transfer-form,guided"])
+        + group_rows("g", 0, 4, ["09:30,phone,download,transfer-form,"])
+        + group_rows("g", 0, 1, ["09:40,phone,launch,,"])
+        + group_rows("g", 0, 5, ["10:00,phone,view,transfer,"]),
+    )
+    report = """
+      == transfer-form: classic (control) or guided (trial)
+      A setting takes effect at the first launch after it's downloaded.
+
+      Customers who took transfer_sent
+      Among     classic  Acted  Rate  guided  Acted  Rate  Difference    95% interval
+      assigned       16      1  6.3%      16      0  0.0%        -6.3  -23.5 to +12.4
+      exposed        16      1  6.3%       6      0  0.0%        -6.3  -25.7 to +28.5
+      clean          16      1  6.3%       2      0  0.0%        -6.3  -31.0 to +58.7
+
+      Uneven: 100.0% of classic are exposed, but 37.5% of guided, so that comparison may mislead.
+      Uneven: 100.0% of classic are clean, but 12.5% of guided, so that comparison may mislead.
+
+      Why customers were mixed
+      First crossover  classic  guided
+      held_back              0       3
+      no_setting             0       1
+
+      """
+    expect run_command("e.json x.csv --compare") == printed(report)
+  })
+}

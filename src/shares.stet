@@ -52,6 +52,8 @@ fn scaled_variance(side: Share, other_whole: Int) -> Integer {
   product(side.part, side.whole - side.part).mul(Integer.from_int(other_whole).pow(3))
 }
 
+pub fn Interval.leaves_out_zero(self) -> Bool { @center.mul(@center).compare(@margin_squared) > 0 }
+
 // The low and high ends, kept within 100 points of zero.
 pub fn Interval.ends(self) -> (Tenths, Tenths) {
   mirrored = Interval { ..self, center: @center.neg() }

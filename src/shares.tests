@@ -35,6 +35,16 @@ test "an end that's exactly a half rounds away from zero" {
   expect ends(of(1, 6), of(3, 14)) == (-368, 368)
 }
 
+test "whether zero is left out goes by the unrounded ends" {
+  // Two standard errors are exactly this difference.
+  expect interval(of(2, 6), of(23, 30), 200)?.leaves_out_zero() == false
+  expect interval(of(2, 6), of(23, 30), 199)?.leaves_out_zero() == true
+  expect interval(of(23, 30), of(2, 6), 199)?.leaves_out_zero() == true
+
+  narrow = try interval(of(0, 100_000), of(20, 100_000), 329)
+  expect narrow.ends() == (0, 0) and narrow.leaves_out_zero()
+}
+
 test "huge groups don't overflow" {
   control = of(1_000_000_000_000, 4_000_000_000_000)
   trial = of(3_000_000_000_000, 5_000_000_000_000)
