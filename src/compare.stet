@@ -1,6 +1,6 @@
 // What --compare prints for one experiment.
 import unicode
-import ./comparisons { Comparison, count_acted, count_causes, count_included }
+import ./comparisons { Comparison, Days, count_acted, count_causes, count_included }
 import ./experiments { Experiment }
 import ./outcomes { Outcome }
 import ./shares { Share, Tenths, difference, interval }
@@ -10,10 +10,10 @@ import ./wording { heading, line }
 const z_for_95_percent = 196
 const z_for_uneven = 329
 
-pub fn compare(experiment: Experiment, outcomes: [Outcome]) -> Text {
-  var sections: List<Text> = [heading(experiment)]
+pub fn compare(experiment: Experiment, outcomes: [Outcome], within: Days?) -> Text {
+  var sections: List<Text> = [heading(experiment) + time_limit_line(within)]
   for name in Set.of(experiment.actions) {
-    sections.push(action_section(experiment, outcomes, name))
+    sections.push(action_section(experiment, outcomes, name, within))
   }
 
   sections.push(
@@ -23,7 +23,12 @@ pub fn compare(experiment: Experiment, outcomes: [Outcome]) -> Text {
   sections.filter(section => not section.is_empty()).join("\n")
 }
 
-fn action_section(experiment: Experiment, outcomes: [Outcome], name: Str) -> Text {
+fn time_limit_line(within: Days?) -> Text {
+  days = within else return ""
+  line("Actions count for {days.with_noun("day")} from each customer's start.")
+}
+
+fn action_section(experiment: Experiment, outcomes: [Outcome], name: Str, within: Days?) -> Text {
   var rows: List<List<Text>> = [
     [
       "Among",
@@ -38,8 +43,8 @@ fn action_section(experiment: Experiment, outcomes: [Outcome], name: Str) -> Tex
     ],
   ]
   for comparison in Comparison.all {
-    control = count_acted(outcomes, :control, comparison, name)
-    trial = count_acted(outcomes, :trial, comparison, name)
+    control = count_acted(outcomes, :control, comparison, name, within)
+    trial = count_acted(outcomes, :trial, comparison, name, within)
     label: List<Text> = [comparison.name]
     rows.push(label + side_cells(control) + side_cells(trial) + difference_cells(control, trial))
   }

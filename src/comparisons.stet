@@ -6,6 +6,9 @@ import ./shares { Share }
 
 pub type Comparison = assigned | exposed | clean
 
+// How long after a customer's start their actions count.
+pub type Days = Int where 1 <= it <= 365
+
 table includes(comparison: Comparison, standing: Standing) -> Bool {
   :assigned | _                => true
   :exposed  | :clean or :mixed => true
@@ -23,13 +26,27 @@ fn count_members(outcomes: [Outcome], original: Design, comparison: Comparison) 
   outcomes.count(outcome => is_member(outcome, original, comparison))
 }
 
-fn has_acted(outcome: Outcome, comparison: Comparison, name: Str) -> Bool {
-  assignment = outcome.assignments.first() else return false
+// When the customer's time limit begins. Returns none if they have no assignment, or if the
+// comparison needs an exposure and they have none.
+fn start(outcome: Outcome, comparison: Comparison) -> Moment? {
+  assigned = try outcome.assignments.first()?.time
+  if comparison is :assigned { return assigned }
+  max(assigned, try outcome.periods.first()?.start())
+}
+
+fn has_acted(outcome: Outcome, comparison: Comparison, name: Str, within: Days?) -> Bool {
+  since = start(outcome, comparison) else return false
   outcome.actions.any(
     action => action.name == name
-      and assignment.time <= action.time
+      and since <= action.time
       and (comparison is :assigned or action.placement is :during(_))
+      and is_in_time(action.time - since, within)
   )
+}
+
+fn is_in_time(elapsed: Duration, within: Days?) -> Bool {
+  days = within else return true
+  elapsed < 24h * days
 }
 
 // One design's side of a comparison, and how many of its customers took the action.
@@ -38,10 +55,12 @@ pub fn count_acted(
   original: Design,
   comparison: Comparison,
   name: Str,
+  within: Days?,
 ) -> Share {
   Share {
     part: outcomes.count(
-      outcome => is_member(outcome, original, comparison) and has_acted(outcome, comparison, name)
+      outcome => is_member(outcome, original, comparison)
+        and has_acted(outcome, comparison, name, within)
     ),
     whole: count_members(outcomes, original, comparison),
   }

@@ -1,10 +1,11 @@
-// exposure EXPERIMENTS EVENTS... [--customer ID | --json | --compare]
+// exposure EXPERIMENTS EVENTS... [--customer ID | --json | --compare [--within DAYS]]
 //
 // Reads the files, and prints the report. Nothing is printed unless all of the input is valid.
 import cli
 import io
 import system
 import ./compare { compare }
+import ./comparisons { Days }
 import ./event_log { EventLog }
 import ./events { Customer }
 import ./experiments { Experiment }
@@ -21,15 +22,20 @@ data Options {
   customer: Text?,  // show this customer's exposure periods and actions
   json: Bool,       // print every customer's results, as a line of JSON for each experiment
   compare: Bool,    // compare how many customers acted under each design, in place of the report
+  within: Days?,    // with --compare, count actions for DAYS days from each customer's start
 }
   where customer is none or not json, "--customer and --json can't be used together",
     not compare or (customer is none and not json),
-    "--compare can't be used with --customer or --json"
+    "--compare can't be used with --customer or --json",
+    within is none or compare, "--within needs --compare"
 
 type Files = List<cli.File> where it.size > 0
 
 Options is cli.Cli {
-  experiments as "EXPERIMENTS", events as "EVENTS", customer as "--customer ID"
+  experiments as "EXPERIMENTS",
+  events as "EVENTS",
+  customer as "--customer ID",
+  within as "--within DAYS"
 }
 
 // The ways that a run can fail. Each one holds the message for the user.
@@ -111,7 +117,7 @@ fn render(options: Options, described: [Experiment], customers: [Customer]) -> T
 
   if options.compare {
     return described
-      .map(experiment => compare(experiment, rebuild(experiment, customers)))
+      .map(experiment => compare(experiment, rebuild(experiment, customers), options.within))
       .join("\n")
   }
 

@@ -1,5 +1,6 @@
 // These tests run the real main on a simulated machine.
 import json
+import time
 import server/scenarios { CommandResult, run_command, start_command, write_file }
 import ./experiments { Fallback, Rule }
 import ./model { Sample, Terms }
@@ -705,8 +706,8 @@ fn group_rows(prefix: Str, first: Int, last: Int, rows: [Str]) -> Text {
   var text = ""
   for number in first..=last {
     for row in rows {
-      (time, some(rest)) = row.cut(',') else panic("that isn't a row")
-      text += "2027-01-04T{time}:00Z,{prefix}{number.zero_pad(2)},{rest}\n"
+      (clock, some(rest)) = row.cut(',') else panic("that isn't a row")
+      text += "2027-01-04T{clock}:00Z,{prefix}{number.zero_pad(2)},{rest}\n"
     }
   }
 
@@ -747,5 +748,120 @@ test "--compare warns of uneven groups" with scenarios {
 
       """
     expect run_command("e.json x.csv --compare") == printed(report)
+  })
+}
+
+test "--within counts actions for a time from each customer's start" with scenarios {
+  with_tool(() => {
+    ends = time.parse("2027-01-09T00:00:00Z")
+    write_file("x.json", json.encode([
+      Experiment { ..example(), takes_effect: :immediately, ends },
+    ]))
+    write_file(
+      "x.csv",
+      header + """
+        2027-01-04T09:00:00Z,ann,,assign,transfer-form,classic
+        2027-01-04T09:00:00Z,ann,phone,view,transfer,
+        2027-01-05T08:59:59.999999Z,ann,phone,action,transfer_sent,
+        2027-01-04T09:00:00Z,bob,,assign,transfer-form,classic
+        2027-01-04T09:00:00Z,bob,phone,view,transfer,
+        2027-01-05T09:00:00Z,bob,phone,action,transfer_sent,
+        2027-01-04T09:00:00Z,cy,,assign,transfer-form,classic
+        2027-01-06T10:00:00Z,cy,phone,view,transfer,
+        2027-01-07T09:59:00Z,cy,phone,action,transfer_sent,
+        2027-01-04T09:00:00Z,dee,,assign,transfer-form,classic
+        2027-01-04T10:00:00Z,dee,phone,view,transfer,
+        2027-01-06T09:00:00Z,dee,,assign,transfer-form,guided
+        2027-01-06T10:00:00Z,dee,phone,download,transfer-form,
+        2027-01-06T10:01:00Z,dee,phone,view,transfer,
+        2027-01-06T10:02:00Z,dee,phone,action,transfer_sent,
+        2027-01-04T08:00:00Z,eli,phone,download,transfer-form,guided
+        2027-01-04T08:01:00Z,eli,phone,view,transfer,
+        2027-01-06T09:00:00Z,eli,,assign,transfer-form,guided
+        2027-01-07T08:00:00Z,eli,phone,action,transfer_sent,
+        2027-01-08T23:00:00Z,fay,,assign,transfer-form,guided
+        2027-01-08T23:01:00Z,fay,phone,download,transfer-form,
+        2027-01-08T23:02:00Z,fay,phone,view,transfer,
+        2027-01-09T00:00:00Z,fay,phone,action,transfer_sent,
+        2027-01-04T09:00:00Z,gus,,assign,transfer-form,guided
+        2027-01-04T12:00:00Z,gus,phone,action,transfer_sent,
+        2027-01-05T10:00:00Z,gus,phone,download,transfer-form,
+        2027-01-05T10:01:00Z,gus,phone,view,transfer,
+        2027-01-06T10:01:00Z,gus,phone,action,transfer_sent,
+        2027-01-04T09:00:00Z,hal,,assign,transfer-form,guided
+        2027-01-04T10:00:00Z,hal,phone,download,transfer-form,
+        2027-01-04T12:00:00Z,hal,phone,action,transfer_sent,
+        """,
+    )
+    report = """
+      == transfer-form: classic (control) or guided (trial)
+      A setting takes effect as soon as it's downloaded.
+      Events from 2027-01-09T00:00:00Z on are left out.
+      Actions count for 1 day from each customer's start.
+
+      Customers who took transfer_sent
+      Among     classic  Acted   Rate  guided  Acted   Rate  Difference    95% interval
+      assigned        4      1  25.0%       4      3  75.0%       +50.0  -20.0 to +86.7
+      exposed         4      2  50.0%       3      1  33.3%       -16.7  -68.7 to +48.7
+      clean           3      2  66.7%       3      1  33.3%       -33.3  -80.7 to +40.7
+
+      Why customers were mixed
+      First crossover  classic  guided
+      new_assignment         1       0
+
+      """
+    expect run_command("x.json x.csv --compare --within 1") == printed(report)
+  })
+}
+
+test "--within can be several days, and a small gap isn't called uneven" with scenarios {
+  with_tool(() => {
+    write_experiment(:immediately)
+    write_file(
+      "x.csv",
+      header
+        + group_rows("c", 0, 11, [
+          "09:00,,assign,transfer-form,classic", "10:00,phone,view,transfer,",
+        ])
+        + group_rows("c", 0, 5, ["10:01,phone,action,transfer_sent,"])
+        + group_rows("g", 0, 11, ["09:00,,assign,transfer-form,guided"])
+        + group_rows("g", 0, 2, ["09:30,phone,download,transfer-form,"])
+        + group_rows("g", 3, 3, ["09:30,phone,download,transfer-form,classic"])
+        + group_rows("g", 0, 6, ["10:00,phone,view,transfer,"])
+        + group_rows("g", 0, 5, ["10:01,phone,action,transfer_sent,"]),
+    )
+    report = """
+      == transfer-form: classic (control) or guided (trial)
+      A setting takes effect as soon as it's downloaded.
+      Actions count for 7 days from each customer's start.
+
+      Customers who took transfer_sent
+      Among     classic  Acted   Rate  guided  Acted    Rate  Difference    95% interval
+      assigned       12      6  50.0%      12      6   50.0%         0.0  -37.0 to +37.0
+      exposed        12      6  50.0%       7      6   85.7%       +35.7  -10.0 to +65.5
+      clean          12      6  50.0%       3      3  100.0%       +50.0  -13.8 to +73.8
+
+      Uneven: 100.0% of classic are clean, but 25.0% of guided, so that comparison may mislead.
+
+      Why customers were mixed
+      First crossover  classic  guided
+      no_setting             0       3
+      wrong_download         0       1
+
+      """
+    expect run_command("x.json x.csv --compare --within 7") == printed(report)
+  })
+}
+
+test "--within needs --compare, and a whole number from 1 to 365" with scenarios {
+  with_tool(() => {
+    expect_wrong_option("--within 7", "--within needs --compare")
+    expect_wrong_option("--within 7 --json", "--within needs --compare")
+    for days in ["0", "366", "-1", "1.5", "7d", "", "99999999999999999999"] {
+      expect_wrong_option("--compare --within {days}", "--within")
+    }
+
+    expect run_command("e.json log.csv --compare --within 365").stdout
+      .contains("\nActions count for 365 days from each customer's start.\n")
   })
 }
