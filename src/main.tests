@@ -171,6 +171,10 @@ test "odd names are made safe wherever they're printed" with scenarios {
     output = run_command("odd.json odd.csv {each("", "--customer ann")}").stdout
     expect output.contains("ann: originally new\u{fffd}\u{fffd}\u{fffd}x, mixed, saw both designs")
     expect not output.contains("\u{1b}")
+
+    compared = run_command("odd.json odd.csv --compare").stdout
+    expect compared.contains("Customers who took \u{fffd}\u{fffd}\u{fffd}x\n")
+    expect compared.contains("First crossover") and not compared.contains("\u{1b}")
   })
 }
 

@@ -16,7 +16,7 @@ fn when(model: Model, row: Int?) -> Text {
   "1970-01-01T00:00:{model.rows[at].at.zero_pad(2)}Z"
 }
 
-fn heading(terms: Terms) -> Text {
+pub fn heading(terms: Terms) -> Text {
   rule = match terms.rule {
     :immediately => "as soon as it's downloaded"
     :next_launch => "at the first launch after it's downloaded"

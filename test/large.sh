@@ -46,3 +46,10 @@ grep -qx 'guided clean 0 100,000 0 100,000' squeezed
 
 "$PROGRAM" experiments.json events.csv --json > export
 [ "$(tr '{' '\n' < export | grep -c '^"customer":')" = 100001 ]
+
+"$PROGRAM" experiments.json events.csv --compare --within 1 | tr -s ' ' > squeezed
+grep -qx 'assigned 1 1 100.0% 100,000 100,000 100.0% 0.0 -20.0 to +86.7' squeezed
+grep -qx 'exposed 1 1 100.0% 75,000 75,000 100.0% 0.0 -20.0 to +86.7' squeezed
+grep -qx 'clean 0 0 - 50,000 50,000 100.0% - -' squeezed
+grep -qx 'held_back 0 25,000' squeezed
+grep -qx 'wrong_download 1 0' squeezed
