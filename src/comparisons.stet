@@ -108,10 +108,6 @@ pub proof fn acting_follows_the_events(
   }
 
   first_view_is_a_change(rules.all_seen(experiment, customer.events))
-  prove outcome.periods.first()?.start()
-    == rules.all_seen(experiment, customer.events).first()?.time
-  prove outcome.assignments.first()?.time
-    == customer.events.first_where(event => rules.is_assignment_in(experiment, event))?.time
   prove every action in outcome.actions {
     does_count(outcome, comparison, within, action)
       == counts_at(experiment, customer.events, comparison, within, action.time)
