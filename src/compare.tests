@@ -28,11 +28,15 @@ test "each mixed customer is counted by their first crossover, in README.md's or
     (5, "assign new, assign old, view phone"),
     (6, "download phone new, view phone, view tablet"),
     (7, "assign old, view phone"),
+    (8, "assign old, assign new, view tablet, download phone, view phone"),
+    (9, "assign old, assign new, view phone, download phone, view phone"),
   ])
-  expect lines.last_items(7) == [
+  expect lines.last_items(9) == [
     "Why customers were mixed",
     "First crossover old new",
     "new_assignment 4 5",
+    "caught_up 9 0",
+    "other_device 8 0",
     "no_setting 0 1,200",
     "old_setting 0 3",
     "wrong_download 2 0",
@@ -50,6 +54,14 @@ test "each comparison is judged uneven by itself, whichever design has the large
     == ["Uneven: 0.0% of old are clean, but 100.0% of new, so that comparison may mislead."]
   expect uneven_lines([(20, "assign old"), (20, "assign new, view phone")])
     == ["Uneven: 0.0% of old are exposed, but 100.0% of new, so that comparison may mislead."]
+}
+
+test "groups are uneven from 3.29 standard errors apart" {
+  // 0 of 7 and 6 of 8 are 3.293 apart, while 0 of 4 and 21 of 28 are 3.28998.
+  expect uneven_lines([(7, "assign old"), (6, "assign new, view phone"), (2, "assign new")]).size
+    == 1
+  expect uneven_lines([(4, "assign old"), (21, "assign new, view phone"), (7, "assign new")]).size
+    == 0
 }
 
 test "groups aren't uneven unless both designs have someone assigned" {
