@@ -22,6 +22,8 @@ Build it with `stet build`, which writes tmp/main. Then:
     tmp/main example/experiments.json example/events.csv
     tmp/main example/experiments.json example/events.csv --customer bob
     tmp/main example/experiments.json example/events.csv --json
+    tmp/main example/experiments.json example/events.csv --compare
+    tmp/main example/experiments.json example/events.csv --compare --within 7
 
 The first prints [example/report.txt](example/report.txt), which includes:
 
@@ -32,11 +34,59 @@ The first prints [example/report.txt](example/report.txt), which includes:
 
 `--customer` shows one person's exposure periods, with their actions inside them. `--json` prints a
 line for each experiment, with its totals and every customer's periods, crossovers and actions.
+`--compare` prints [a comparison of the designs](#comparing-the-designs) in place of the report. No
+two of those three can be used together.
 
 It exits with 1 for invalid input or an unknown `--customer`, 2 for a wrong option or a file that
 can't be read as UTF-8, 3 if output was lost, and 141 if its reader closed the pipe. Logs are held
 in memory, and replayed once for each experiment. A million events take about a second with one
 experiment, and 6 seconds with 50. They need up to 500 MB, or about 800 MB with `--json`.
+
+## Comparing the designs
+`--compare` asks whether more customers act under the trial. It prints a table for each action, as
+in [example/comparison.txt](example/comparison.txt):
+
+    Customers who took transfer_sent
+    Among     classic  Acted    Rate  guided  Acted    Rate  Difference    95% interval
+    assigned        2      1   50.0%       3      3  100.0%       +50.0  -30.3 to +90.3
+    exposed         2      1   50.0%       2      2  100.0%       +50.0  -39.8 to +89.8
+    clean           1      1  100.0%       1      1  100.0%         0.0  -75.4 to +75.4
+
+Customers are under their original design. They acted if they took the action at least once, at or
+after their first assignment. In `exposed` and `clean`, that action must also be credited to a
+design, either one.
+
+| Among | Who is in it | What it tells you |
+|-|-|-|
+| `assigned` | Everyone assigned | What assigning the trial changed, whether or not it reached them |
+| `exposed` | The clean and the mixed | How those who got as far as the screens behaved, whichever design they saw |
+| `clean` | Those who saw only their own design | How each design did with those whom it reached as intended |
+
+The difference is the trial's rate less the control's, in percentage points, with Agresti and Caffo's
+95% interval. If the interval includes zero, as these do, the logs don't show that either design does
+better. A side with no customers has `-` for its rate, and so do the difference and the interval.
+
+**Decide by `assigned`.** If customers were assigned at random, its two sides differ only by chance
+and by the design that they were assigned. Who becomes exposed, or stays clean, depends on what
+customers and their phones did afterwards. For example, a phone with no setting shows the control.
+That leaves a control customer clean but makes a trial customer mixed, so the trial's clean group
+leans toward people who open the app often, and they may act more under any design. The gap in
+`assigned` is diluted by those whom the trial never reached, so use the other two rows to understand
+it, but not to overrule it.
+
+Two more sections follow, if they have anything to say:
+
+- **Uneven** lines say that `exposed` or `clean` holds a larger share of one design's assigned
+  customers than of the other's, by more than chance explains. They use the same interval, with 3.29
+  in place of 1.96. Groups of even size can still hold different kinds of people.
+- **Why customers were mixed** counts each mixed customer once, by the
+  [cause](#why-a-customer-crossed-over) of their first crossover.
+
+Given weeks, most customers act under either design. With `--within DAYS`, a whole number from 1 to
+365, an action must also come less than DAYS times 24 hours after the customer's start. In
+`assigned`, that's their first assignment. In the other two, it's the later of that and their first
+exposure. A reassignment or a crossover doesn't restart it. Nobody is left out because `ends` or the
+end of the logs cut their time short, so rates run low until everyone has had the full time.
 
 ## The experiments file
 A JSON list, as in [example/experiments.json](example/experiments.json).
@@ -135,6 +185,15 @@ it ends.
 - A crossover's cause fits the customer's assignment and the device's settings at that view. A
   download is blamed only if the customer was assigned the other design when it was made.
 
+**The comparisons**
+- Each side of a comparison has as many customers as the report's totals give it, whatever they did
+  and whatever the time limit. So do the shares behind an "Uneven" line.
+- Its number who acted counts each of those customers once if they have an action that counts, and
+  counts nobody else. An action counts just when the rules above say so, time limit included. So
+  none counts from before the first assignment or, among the exposed and the clean, with no design
+  seen before it.
+- The causes add up to each design's mixed customers, each counted by their first crossover.
+
 The proofs stop at those values. These are only tested:
 
 - reading the experiments file, turning a row's cells into an event, and keeping events of one kind
@@ -143,10 +202,11 @@ The proofs stop at those values. These are only tested:
 - which cause is given where several fit, the time of a reassignment, and which device the customer
   last used, which decides between `caught_up` and `other_device`;
 - a period's number of views and its last view, and who was reassigned or had downloaded a setting;
+- the rates, differences and intervals, whether groups are uneven, and the causes' names and order;
 - all that's printed, including the report's lists and its lines below the totals, the warnings and
   the exit codes.
 
-The tests compare the whole report, each customer's timeline and every customer's JSON with a slow,
-separate model, on random logs in several files. They also run a million events through the built
-program. Nothing proves that a run can't panic: indexes and sums that aren't proved safe are checked
-as it runs.
+The tests compare the whole report, the comparison, each customer's timeline and every customer's
+JSON with a slow, separate model, on random logs in several files. They also run a million events
+through the built program. Nothing proves that a run can't panic: indexes and sums that aren't
+proved safe are checked as it runs.

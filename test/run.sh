@@ -6,6 +6,9 @@ example=$(dirname "$0")/../example
 "$PROGRAM" "$example/experiments.json" "$example/events.csv" > out
 diff "$example/report.txt" out
 
+"$PROGRAM" "$example/experiments.json" "$example/events.csv" --compare > out
+diff "$example/comparison.txt" out
+
 # A log can come through a pipe.
 cat "$example/events.csv" | "$PROGRAM" "$example/experiments.json" /dev/stdin > out
 diff "$example/report.txt" out
