@@ -1,14 +1,19 @@
 # Notes
 
 ## Open questions about the spec
-None. The owner has settled the earlier ones, and the answers are below.
+- **What should happen to a listed account that saw both designs?** The ticket for `--exclude` leaves
+  it out of the lists and the JSON, but SPEC.md says that someone who saw both is never quietly
+  dropped. So it's left out, and a warning names it. Testers often see both, so the warning may be
+  long. If being on the list is notice enough, the warning can go, and rule 4 needs an exception.
 
 ## Rules that must always hold
 1. Downloading a setting never counts as seeing it.
 2. An action is never credited to a later exposure.
 3. Clean, mixed and unexposed customers add up to those assigned.
-4. Someone who saw both designs is never quietly dropped.
-5. A customer stays in the totals of the design that they were first assigned.
+4. Someone who saw both designs is never quietly dropped. They're in the results or, if `--exclude`
+   lists them, named in a warning.
+5. A customer stays in the totals of the design that they were first assigned, unless `--exclude`
+   lists them.
 6. A device shows a new setting only when the experiment's rule says that it takes effect.
 7. Every crossover is explained, and no explanation is false.
 8. One device's events never change another's settings.
@@ -24,6 +29,9 @@ None. The owner has settled the earlier ones, and the answers are below.
 15. The causes add up to each design's mixed customers.
 16. Nobody counts as acting twice, or by an action from before their first assignment, or, among the
     exposed and the clean, by one that's credited to no design.
+17. An account that `--exclude` lists adds to no total, action table or comparison.
+18. Everyone who isn't listed keeps exactly their group, periods, crossovers and actions, even if they
+    share a device with a listed account.
 
 ## Other rules
 
@@ -78,6 +86,13 @@ None. The owner has settled the earlier ones, and the answers are below.
   at zero doesn't leave it out.
 - The time limit changes neither the "Uneven" lines nor the causes.
 
+### Leaving out accounts
+- A line of the list is one id, taken as it's written, with no quoting and no comments. A line ends
+  only at LF or CR LF.
+- If `--exclude` is given more than once, the accounts in all of its files are left out.
+- The lists are read after the experiments file and before the logs, also with `--customer`. So one
+  that can't be read exits with 2, even if a log is invalid too.
+
 ### Ties
 - Events with the same time go in this order: assignments, launches, downloads, actions and views.
   So an action isn't credited to a view at the same instant, and a download waits for the launch
@@ -99,7 +114,8 @@ None. The owner has settled the earlier ones, and the answers are below.
 - Customers are listed in the byte order of their ids, and times are printed in UTC.
 
 ### Warnings
-They go to standard error in this order, also with `--customer`, `--json` and `--compare`.
+They go to standard error in this order, also with `--json` and `--compare`. `--customer` gets all
+but the last, since it leaves nobody out. Listed accounts' rows count toward all of them.
 - Rows for an experiment that isn't in the experiments file are left out, with a warning.
 - An experiment's screen that nobody viewed gets a warning.
 - An experiment's action that no action row names, whoever's and whenever, gets one warning, even if
@@ -108,3 +124,5 @@ They go to standard error in this order, also with `--customer`, `--json` and `-
   a repeat if an earlier file has one with the same customer, name and instant, whatever the device
   and whether or not an experiment names it. Equal rows within one file don't make each other
   repeats, and a file that's given twice is two files.
+- Each experiment in which listed accounts saw both designs gets one warning, which names them all,
+  whether or not they were assigned.
