@@ -1,4 +1,5 @@
 // The staff and test accounts that are left out of the results.
+import ./outcomes { Outcome }
 
 const padding = ascii_set(" \t")
 
@@ -11,4 +12,14 @@ pub fn parse(text: Str) -> Set<Text> {
   }
 
   ids
+}
+
+// Removes the listed accounts. Returns the ids of those who saw both designs, since they mustn't be
+// dropped quietly.
+pub fn leave_out(edit outcomes: List<Outcome>, listed: Set<Text>) -> List<Text> {
+  saw_both = outcomes
+    .filter(outcome => listed.has(outcome.customer) and outcome.saw_both())
+    .map(outcome => outcome.customer)
+  outcomes.retain(outcome => not listed.has(outcome.customer))
+  saw_both
 }

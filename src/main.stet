@@ -1,4 +1,5 @@
-// exposure EXPERIMENTS EVENTS... [--customer ID | --json | --compare [--within DAYS]]
+// exposure EXPERIMENTS EVENTS... [--exclude FILE]
+//   [--customer ID | --json | --compare [--within DAYS]]
 //
 // Reads the files, and prints the report. Nothing is printed unless all of the input is valid.
 import cli
@@ -8,6 +9,7 @@ import ./compare { compare }
 import ./comparisons { Days }
 import ./event_log { EventLog }
 import ./events { Customer }
+import ./exclusions { leave_out }
 import ./experiments { Experiment }
 import ./export { export }
 import ./outcomes { Outcome, rebuild }
@@ -19,10 +21,11 @@ import ./timeline { timeline }
 data Options {
   experiments: cli.File,
   events: Files,
+  exclude: List<cli.File>,  // leave out the accounts in FILE, which has one id on each line
   customer: Text?,  // show this customer's exposure periods and actions
-  json: Bool,       // print every customer's results, as a line of JSON for each experiment
-  compare: Bool,    // compare how many customers acted under each design, in place of the report
-  within: Days?,    // with --compare, count actions for DAYS days from each customer's start
+  json: Bool,  // print every customer's results, as a line of JSON for each experiment
+  compare: Bool,  // compare how many customers acted under each design, in place of the report
+  within: Days?,  // with --compare, count actions for DAYS days from each customer's start
 }
   where customer is none or not json, "--customer and --json can't be used together",
     not compare or (customer is none and not json),
@@ -34,6 +37,7 @@ type Files = List<cli.File> where it.size > 0
 Options is cli.Cli {
   experiments as "EXPERIMENTS",
   events as "EVENTS",
+  exclude as "--exclude FILE",
   customer as "--customer ID",
   within as "--within DAYS"
 }
@@ -48,6 +52,12 @@ fn read_text(file: cli.File) -> Text {
 fn read_experiments(file: cli.File) -> List<Experiment> {
   text = read_text(file)
   experiments.parse(text) catch e { fail Failure.invalid_input("{file.text()}: {e.reason}") }
+}
+
+fn read_listed(files: [cli.File]) -> Set<Text> {
+  var listed = Set<Text>()
+  for file in files { listed.add_all(exclusions.parse(read_text(file))) }
+  listed
 }
 
 fn read_customers(described: [Experiment], files: [cli.File]) -> List<Customer> {
@@ -102,7 +112,28 @@ fn warn_of_overlaps(files: [cli.File], repeats: [Int]) {
   }
 }
 
-fn render(options: Options, described: [Experiment], customers: [Customer]) -> Text {
+fn warn_of_left_out(experiment: Experiment, saw_both: [Text]) {
+  if saw_both.is_empty() { return }
+
+  accounts = saw_both.size.with_noun("listed account")
+  ids = saw_both.map(id => "\"{id}\"").join(", ")
+  _ = tell(0, "left out {accounts} that saw both designs of \"{experiment.name}\": {ids}")
+}
+
+// The outcomes that the report, the comparison and the JSON are made from.
+fn results(experiment: Experiment, customers: [Customer], listed: Set<Text>) -> List<Outcome> {
+  var outcomes = rebuild(experiment, customers)
+  saw_both = leave_out(edit outcomes, listed)
+  warn_of_left_out(experiment, saw_both)
+  outcomes
+}
+
+fn render(
+  options: Options,
+  described: [Experiment],
+  customers: [Customer],
+  listed: Set<Text>,
+) -> Text {
   if options.customer is some(id) {
     customer = customers.first_where(each => each.id == id)
       else fail Failure.invalid_input("the logs have no customer \"{id}\"")
@@ -112,22 +143,27 @@ fn render(options: Options, described: [Experiment], customers: [Customer]) -> T
   }
 
   if options.json {
-    return described.map(experiment => export(experiment, rebuild(experiment, customers))).join("")
+    return described
+      .map(experiment => export(experiment, results(experiment, customers, listed)))
+      .join("")
   }
 
   if options.compare {
     return described
-      .map(experiment => compare(experiment, rebuild(experiment, customers), options.within))
+      .map(
+        experiment => compare(experiment, results(experiment, customers, listed), options.within)
+      )
       .join("\n")
   }
 
-  described.map(experiment => report(experiment, rebuild(experiment, customers))).join("\n")
+  described.map(experiment => report(experiment, results(experiment, customers, listed))).join("\n")
 }
 
 fn run(options: Options) {
   described = read_experiments(options.experiments)
+  listed = read_listed(options.exclude)
   customers = read_customers(described, options.events)
-  output = render(options, described, customers)
+  output = render(options, described, customers, listed)
   io.with_stdout(printer => printer(output)) catch e {
     fail Failure.write_failed("the output is incomplete: {e.text()}")
   }

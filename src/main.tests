@@ -869,3 +869,44 @@ test "--within needs --compare, and a whole number from 1 to 365" with scenarios
       .contains("\nActions count for 365 days from each customer's start.\n")
   })
 }
+
+test "a listed account that saw both designs is left out, but not quietly" with scenarios {
+  with_tool(() => {
+    // Fay was never assigned, and saw the trial and then the control.
+    write_file(
+      "more.csv",
+      header + """
+        2027-01-04T09:00:00Z,fay,phone,download,transfer-form,guided
+        2027-01-04T10:00:00Z,fay,phone,launch,,
+        2027-01-04T11:00:00Z,fay,phone,view,transfer,
+        2027-01-04T12:00:00Z,fay,tablet,view,transfer,
+        """,
+    )
+    write_file("staff.txt", "fay\nbob\nann\n")
+    others = example_events.utf8_lossy()
+      .lines()
+      .filter(row => not row.contains(",ann,") and not row.contains(",bob,"))
+    write_file("others.csv", others.join("\n"))
+
+    option = each("", "--json", "--compare")
+    expect run_command("e.json log.csv more.csv --exclude staff.txt {option}") == CommandResult {
+      stdout: run_command("e.json others.csv {option}").stdout,
+      stderr: `exposure: left out 2 listed accounts that saw both designs of "transfer-form": `
+        + "\"bob\", \"fay\"\n",
+    }
+
+    expect run_command("e.json log.csv --exclude staff.txt --customer bob")
+      == run_command("e.json log.csv --customer bob")
+  })
+}
+
+test "--exclude can be given twice, and both lists count" with scenarios {
+  with_tool(() => {
+    write_file("staff.txt", "\u{feff}ann")
+    write_file("tests.txt", "\u{feff}bob")
+    write_file("both.txt", "ann\nbob\n")
+    run = run_command("e.json log.csv --exclude staff.txt --exclude tests.txt")
+    expect run == run_command("e.json log.csv --exclude both.txt")
+    expect run.stdout.contains("\nTotal              3 ")
+  })
+}
