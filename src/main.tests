@@ -910,3 +910,320 @@ test "--exclude can be given twice, and both lists count" with scenarios {
     expect run.stdout.contains("\nTotal              3 ")
   })
 }
+
+fn short_form() -> Experiment { Experiment { ..example(), name: "form", actions: ["sent"] } }
+
+test "listed accounts are in no total, table or list, and a shared device changes nothing"
+    with scenarios {
+  with_tool(() => {
+    write_file("x.json", json.encode([short_form()]))
+    write_file(
+      "log.csv",
+      header + """
+        2027-01-04T08:00:00Z,ann,,assign,form,guided
+        2027-01-04T09:00:00Z,ann,phone,download,form,guided
+        2027-01-04T10:00:00Z,ann,phone,launch,,
+        2027-01-04T11:00:00Z,ann,phone,view,transfer,
+        2027-01-04T12:00:00Z,ann,phone,action,sent,
+        2027-01-04T08:00:00Z,bob,,assign,form,guided
+        2027-01-04T13:00:00Z,bob,shared,view,transfer,
+        2027-01-04T14:00:00Z,bob,shared,action,sent,
+        2027-01-04T08:00:00Z,cy,,assign,form,classic
+        2027-01-04T11:00:00Z,cy,phone,view,transfer,
+        2027-01-04T12:00:00Z,cy,phone,action,sent,
+        2027-01-04T08:00:00Z,qa1,,assign,form,guided
+        2027-01-04T09:00:00Z,qa1,shared,download,form,guided
+        2027-01-04T10:00:00Z,qa1,shared,launch,,
+        2027-01-04T11:00:00Z,qa1,shared,view,transfer,
+        2027-01-04T12:00:00Z,qa1,shared,action,sent,
+        2027-01-04T08:00:00Z,qa2,,assign,form,guided
+        2027-01-04T09:00:00Z,qa2,phone,download,form,guided
+        2027-01-04T10:00:00Z,qa2,phone,action,sent,
+        2027-01-04T09:00:00Z,qa3,phone,download,form,guided
+        2027-01-04T10:00:00Z,qa3,phone,launch,,
+        2027-01-04T11:00:00Z,qa3,phone,view,transfer,
+        """,
+    )
+    write_file("staff.txt", "qa1\nqa2\nqa3\n")
+    output = """
+      == form: classic (control) or guided (trial)
+      A setting takes effect at the first launch after it's downloaded.
+
+      Originally  Assigned  Clean  Mixed  Unexposed
+      classic            1      1      0          0
+      guided             2      1      1          0
+      Total              3      2      1          0
+
+      Mixed: 0 saw both designs, and 1 saw only the other one.
+      Unexposed: 0 had downloaded a setting.
+      Reassigned: 0, counted under their original design.
+
+      Actions: sent
+      Originally  Group      Before assignment  Before either  Under classic  Under guided
+      classic     clean                      0              0              1             0
+      classic     mixed                      0              0              0             0
+      classic     unexposed                  0              0              0             0
+      guided      clean                      0              0              0             1
+      guided      mixed                      0              0              1             0
+      guided      unexposed                  0              0              0             0
+
+      Mixed customers: 1
+        bob: originally guided, mixed, saw only classic
+          2027-01-04T13:00:00Z saw classic: was assigned guided, but shared had no setting in effect
+
+      Acted before seeing either design: 0
+
+      Saw a design but were never assigned, so are in no total: 0
+
+      """
+    expect run_command("x.json log.csv --exclude staff.txt") == printed(output)
+  })
+}
+
+test "listed accounts are left out of every experiment's comparison" with scenarios {
+  with_tool(() => {
+    logo = Experiment {
+      name: "logo",
+      control: "blue",
+      trial: "green",
+      takes_effect: :immediately,
+      screens: ["home"],
+      actions: ["sent"],
+    }
+
+    write_file("x.json", json.encode([short_form(), logo]))
+    write_file(
+      "a.csv",
+      header + """
+        2027-01-04T08:00:00Z,ann,,assign,form,classic
+        2027-01-04T11:00:00Z,ann,phone,view,transfer,
+        2027-01-04T12:00:00Z,ann,phone,action,sent,
+        2027-01-04T08:00:00Z,bob,,assign,form,classic
+        2027-01-04T11:00:00Z,bob,phone,view,transfer,
+        2027-01-04T08:00:00Z,cy,,assign,form,guided
+        2027-01-04T09:00:00Z,cy,phone,download,form,guided
+        2027-01-04T10:00:00Z,cy,phone,launch,,
+        2027-01-04T11:00:00Z,cy,phone,view,transfer,
+        2027-01-04T12:00:00Z,cy,phone,action,sent,
+        2027-01-04T08:00:00Z,dee,,assign,form,guided
+        2027-01-04T09:00:00Z,dee,phone,download,form,guided
+        2027-01-04T10:00:00Z,dee,phone,launch,,
+        2027-01-04T11:00:00Z,dee,phone,view,transfer,
+        2027-01-04T08:00:00Z,qa1,,assign,form,guided
+        2027-01-04T09:00:00Z,qa1,phone,download,form,guided
+        2027-01-04T10:00:00Z,qa1,phone,launch,,
+        2027-01-04T11:00:00Z,qa1,phone,view,transfer,
+        2027-01-04T12:00:00Z,qa1,phone,action,sent,
+        2027-01-04T08:00:00Z,qa2,,assign,form,guided
+        2027-01-04T09:00:00Z,qa2,phone,download,form,guided
+        """,
+    )
+    write_file(
+      "b.csv",
+      header + """
+        2027-01-04T10:00:00Z,qa2,phone,launch,,
+        2027-01-04T11:00:00Z,qa2,phone,view,transfer,
+        2027-01-04T12:00:00Z,qa2,phone,action,sent,
+        2027-01-04T08:00:00Z,qa1,,assign,logo,green
+        2027-01-04T09:00:00Z,qa1,phone,download,logo,green
+        2027-01-04T10:00:00Z,qa1,phone,view,home,
+        2027-01-04T08:00:00Z,ann,,assign,logo,blue
+        2027-01-04T10:00:00Z,ann,phone,view,home,
+        """,
+    )
+    write_file("staff.txt", "qa1\nqa2\n")
+    output = """
+      == form: classic (control) or guided (trial)
+      A setting takes effect at the first launch after it's downloaded.
+      Actions count for 7 days from each customer's start.
+
+      Customers who took sent
+      Among     classic  Acted   Rate  guided  Acted   Rate  Difference    95% interval
+      assigned        2      1  50.0%       2      1  50.0%         0.0  -69.3 to +69.3
+      exposed         2      1  50.0%       2      1  50.0%         0.0  -69.3 to +69.3
+      clean           2      1  50.0%       2      1  50.0%         0.0  -69.3 to +69.3
+
+      == logo: blue (control) or green (trial)
+      A setting takes effect as soon as it's downloaded.
+      Actions count for 7 days from each customer's start.
+
+      Customers who took sent
+      Among     blue  Acted    Rate  green  Acted  Rate  Difference  95% interval
+      assigned     1      1  100.0%      0      0     -           -             -
+      exposed      1      1  100.0%      0      0     -           -             -
+      clean        1      1  100.0%      0      0     -           -             -
+
+      """
+    expect run_command("x.json a.csv b.csv --exclude staff.txt --compare --within 7")
+      == printed(output)
+  })
+}
+
+test "a listed id has to match whole, and in the same case" with scenarios {
+  with_tool(() => {
+    write_file("x.json", json.encode([short_form()]))
+    write_file(
+      "log.csv",
+      header + """
+        2027-01-04T08:00:00Z,qa1,,assign,form,guided
+        2027-01-04T09:00:00Z,qa1,phone,download,form,guided
+        2027-01-04T10:00:00Z,qa1,phone,launch,,
+        2027-01-04T11:00:00Z,qa1,phone,view,transfer,
+        2027-01-04T12:00:00Z,qa1,phone,action,sent,
+        2027-01-04T08:00:00Z,qa10,,assign,form,classic
+        2027-01-04T11:00:00Z,qa10,phone,view,transfer,
+        2027-01-04T08:00:00Z,QA1,,assign,form,classic
+        2027-01-04T11:00:00Z,QA1,phone,view,transfer,
+        2027-01-04T08:00:00Z,test user,,assign,form,classic
+        2027-01-04T11:00:00Z,test user,phone,view,transfer,
+        2027-01-04T12:00:00Z,test user,phone,action,sent,
+        2027-01-04T08:00:00Z,qa2,,assign,form,guided
+        2027-01-04T09:00:00Z,qa2,phone,download,form,guided
+        2027-01-04T10:00:00Z,qa2,phone,action,sent,
+        """,
+    )
+    write_file("staff.txt", "\u{feff}qa1\r\n\r\n \ttest user\t \r\nnobody\r\ntest user\r\nqa2")
+    output = `{"experiment":"form","totals":[{"design":"classic","assigned":2,"clean":2,"mixed":0,`
+      + `"unexposed":0},{"design":"guided","assigned":0,"clean":0,"mixed":0,"unexposed":0}],`
+      + `"customers":[{"customer":"QA1","original":"classic","group":"clean","saw_both":false,`
+      + `"assignments":[{"time":"2027-01-04T08:00:00.000Z","design":"classic"}],`
+      + `"periods":[{"design":"classic","start":"2027-01-04T11:00:00.000Z","end":null,`
+      + `"views":1}],"crossovers":[],"actions":[]},{"customer":"qa10","original":"classic",`
+      + `"group":"clean","saw_both":false,"assignments":[{"time":"2027-01-04T08:00:00.000Z",`
+      + `"design":"classic"}],"periods":[{"design":"classic",`
+      + `"start":"2027-01-04T11:00:00.000Z","end":null,"views":1}],"crossovers":[],`
+      + `"actions":[]}]}`
+      + "\n"
+    expect run_command("x.json log.csv --exclude staff.txt --json") == printed(output)
+  })
+}
+
+// Ann is clean under the control, and qa1 under the trial.
+fn write_ann_and_tester() {
+  write_file("x.json", json.encode([short_form()]))
+  write_file(
+    "log.csv",
+    header + """
+      2027-01-04T08:00:00Z,ann,,assign,form,classic
+      2027-01-04T11:00:00Z,ann,phone,view,transfer,
+      2027-01-04T12:00:00Z,ann,phone,action,sent,
+      2027-01-04T08:00:00Z,qa1,,assign,form,guided
+      2027-01-04T09:00:00Z,qa1,phone,download,form,guided
+      2027-01-04T10:00:00Z,qa1,phone,launch,,
+      2027-01-04T11:00:00Z,qa1,phone,view,transfer,
+      2027-01-04T12:00:00Z,qa1,phone,action,sent,
+      """,
+  )
+}
+
+test "an empty list excludes nobody" with scenarios {
+  with_tool(() => {
+    write_ann_and_tester()
+    write_file("staff.txt", "")
+    output = """
+      == form: classic (control) or guided (trial)
+      A setting takes effect at the first launch after it's downloaded.
+
+      Customers who took sent
+      Among     classic  Acted    Rate  guided  Acted    Rate  Difference    95% interval
+      assigned        1      1  100.0%       1      1  100.0%         0.0  -75.4 to +75.4
+      exposed         1      1  100.0%       1      1  100.0%         0.0  -75.4 to +75.4
+      clean           1      1  100.0%       1      1  100.0%         0.0  -75.4 to +75.4
+
+      """
+    expect run_command("x.json log.csv --exclude staff.txt --compare") == printed(output)
+  })
+}
+
+test "everyone can be listed" with scenarios {
+  with_tool(() => {
+    write_ann_and_tester()
+    write_file("staff.txt", "ann\nqa1\n")
+    output = `{"experiment":"form","totals":[{"design":"classic","assigned":0,"clean":0,"mixed":0,`
+      + `"unexposed":0},{"design":"guided","assigned":0,"clean":0,"mixed":0,"unexposed":0}],`
+      + `"customers":[]}`
+      + "\n"
+    expect run_command("x.json log.csv --exclude staff.txt --json") == printed(output)
+  })
+}
+
+test "--customer shows a listed account" with scenarios {
+  with_tool(() => {
+    write_ann_and_tester()
+    write_file("staff.txt", "qa1\n")
+    output = """
+      == form: classic (control) or guided (trial)
+      A setting takes effect at the first launch after it's downloaded.
+
+      qa1: originally guided, clean, saw only guided
+        2027-01-04T08:00:00Z assigned guided
+
+      Exposed to guided from 2027-01-04T11:00:00Z on
+        1 view, on phone
+        2027-01-04T12:00:00Z sent
+
+      """
+    expect run_command("x.json log.csv --exclude staff.txt --customer qa1") == printed(output)
+  })
+}
+
+test "a listed account's invalid row stops the run" with scenarios {
+  with_tool(() => {
+    write_file("x.json", json.encode([short_form()]))
+    write_file(
+      "log.csv",
+      header + """
+        2027-01-04T08:00:00Z,ann,,assign,form,classic
+        2027-01-04T11:00:00Z,ann,phone,view,transfer,
+        2027-01-04T12:00:00Z,ann,phone,action,sent,
+        yesterday,qa1,phone,launch,,
+        """,
+    )
+    write_file("staff.txt", "qa1\n")
+    expect run_command("x.json log.csv --exclude staff.txt") == refused(
+      1,
+      `log.csv:5: the time "yesterday" isn't like 2027-01-04T09:30:00Z or 2027-01-04T10:30:00+01:00`,
+    )
+  })
+}
+
+test "a list that can't be read as UTF-8 exits with 2" with scenarios {
+  with_tool(() => {
+    write_file("x.json", json.encode([short_form()]))
+    write_file(
+      "log.csv",
+      header + """
+        2027-01-04T08:00:00Z,ann,,assign,form,classic
+        2027-01-04T11:00:00Z,ann,phone,view,transfer,
+        2027-01-04T12:00:00Z,ann,phone,action,sent,
+        """,
+    )
+    command = "x.json log.csv --exclude staff.txt {each("", "--customer ann")}"
+    expect run_command(command) == refused(2, `"staff.txt": no such file or folder`)
+
+    latin_1: [u8] = ['z', 'o', 0xeb]
+    write_file("staff.txt", latin_1)
+    expect run_command(command) == refused(2, `"staff.txt": it isn't UTF-8 text`)
+  })
+}
+
+test "the warnings about the logs go by listed accounts' rows too" with scenarios {
+  with_tool(() => {
+    wider = Experiment { ..example(), screens: ["transfer", "home"], actions: ["undo"] }
+    write_file("x.json", json.encode([wider]))
+    write_file(
+      "qa.csv",
+      header + """
+        2027-01-04T08:00:00Z,qa1,,assign,logo,red
+        2027-01-04T09:00:00Z,qa1,phone,view,home,
+        2027-01-04T10:00:00Z,qa1,,action,undo,
+        """,
+    )
+    write_file("staff.txt", "qa1\nbob\n")
+    expect run_command("x.json log.csv qa.csv qa.csv --exclude staff.txt").stderr.lines() == [
+      `exposure: left out 2 rows for "logo", which isn't in the experiments file`,
+      "exposure: qa.csv repeats 1 action from earlier files, and each repeat is counted",
+      `exposure: left out 1 listed account that saw both designs of "transfer-form": "bob"`,
+    ]
+  })
+}
