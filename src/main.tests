@@ -38,6 +38,21 @@ test "the rows can be in any order, and in several files" with scenarios {
   })
 }
 
+// Writes the sample's logs and two experiments, and returns the command that reads them.
+fn write_sample(sample: Sample) -> Text {
+  // The logo comes first, and has the same screens, so it mustn't use up the form's events.
+  logo = Experiment { ..sample.experiment(), name: "logo" }
+  write_file("two.json", json.encode([logo, sample.experiment()]))
+  write_file("empty.csv", header)
+  var command = "two.json empty.csv"
+  for n, file in sample.files() {
+    write_file("{n}.csv", file)
+    command += " {n}.csv"
+  }
+
+  command
+}
+
 test "the command prints what a slow model does, for each of two experiments" (
   seed: u64,
   size: u8,
@@ -45,16 +60,7 @@ test "the command prints what a slow model does, for each of two experiments" (
 ) with scenarios {
   sample = Sample.new(seed, size, terms)
   with_tool(() => {
-    // The logo comes first, and has the same screens, so it mustn't use up the form's events.
-    logo = Experiment { ..sample.experiment(), name: "logo" }
-    write_file("two.json", json.encode([logo, sample.experiment()]))
-    write_file("empty.csv", header)
-    var command = "two.json empty.csv"
-    for n, file in sample.files() {
-      write_file("{n}.csv", file)
-      command += " {n}.csv"
-    }
-
+    command = write_sample(sample)
     for_logo = sample.with_experiments_swapped()
     expect run_command(command).stdout
       == expected_report(for_logo).replace("== form", "== logo") + "\n" + expected_report(sample)
@@ -1225,5 +1231,48 @@ test "the warnings about the logs go by listed accounts' rows too" with scenario
       "exposure: qa.csv repeats 1 action from earlier files, and each repeat is counted",
       `exposure: left out 1 listed account that saw both designs of "transfer-form": "bob"`,
     ]
+  })
+}
+
+// A sample's customers all use the same two devices.
+test "--exclude gives what filtering the logs by hand does, and names whoever saw both" (
+  seed: u64,
+  size: u8,
+  terms: Terms,
+  is_listed: [Bool; 3],
+) with scenarios {
+  sample = Sample.new(seed, size, terms)
+  var listed = List<Str>()
+  for n, id in ["ann", "bob", "cy"] {
+    if is_listed[n] { listed.push(id) }
+  }
+
+  others = sample.without(listed)
+  with_tool(() => {
+    by_hand = write_sample(others)
+    exported = run_command("{by_hand} --json").stdout
+    compared = run_command("{by_hand} --compare").stdout
+
+    unfiltered = write_sample(sample)
+    var warnings = run_command(unfiltered).stderr
+    for (name, rows) in [("logo", sample.with_experiments_swapped()), ("form", sample)] {
+      ids = listed.filter(id => rows.model(id).saw_both()).map(id => "\"{id}\"")
+      if ids.is_empty() { continue }
+
+      noun = if ids.size == 1 { "account" } else { "accounts" }
+      warnings += "exposure: left out {ids.size} listed {noun} that saw both designs of "
+        + "\"{name}\": {ids.join(", ")}\n"
+    }
+
+    write_file("staff.txt", listed.reversed().join("\n"))
+    command = "{unfiltered} --exclude staff.txt"
+    report = expected_report(others.with_experiments_swapped()).replace("== form", "== logo")
+      + "\n"
+      + expected_report(others)
+    for (option, stdout) in [("", report), ("--json", exported), ("--compare", compared)] {
+      expect run_command("{command} {option}") == CommandResult { stdout, stderr: warnings }
+    }
+
+    expect run_command("{command} --customer ann") == run_command("{unfiltered} --customer ann")
   })
 }

@@ -220,6 +220,13 @@ pub fn Sample.with_experiments_swapped(self) -> Sample {
   Sample { rows, terms: @terms }
 }
 
+// The log as it would be if the team had filtered it by hand.
+pub fn Sample.without(self, listed: [Str]) -> Sample {
+  from self
+
+  Sample { rows: @rows.filter(row => not listed.has(row.customer)), terms: @terms }
+}
+
 // The log as CSV files, most of which have rows for the same customers.
 pub fn Sample.files(self) -> List<Text> {
   lines = @rows.map(

@@ -53,3 +53,18 @@ grep -qx 'exposed 1 1 100.0% 75,000 75,000 100.0% 0.0 -20.0 to +86.7' squeezed
 grep -qx 'clean 0 0 - 50,000 50,000 100.0% - -' squeezed
 grep -qx 'held_back 0 25,000' squeezed
 grep -qx 'wrong_download 1 0' squeezed
+
+# A million listed ids take in the first 50,000 ordinary customers. The 12,500 of those who saw both
+# designs are all named, however long that makes the warning.
+awk 'BEGIN { for (id = 0; id < 1000000; id++) print (id < 50000 ? "c" : "absent") id }' > staff
+"$PROGRAM" experiments.json events.csv --exclude staff 2> warnings | tr -s ' ' > squeezed
+grep -qx 'Total 50,001 25,000 12,501 12,500' squeezed
+grep -q '^exposure: left out 12,500 listed accounts that saw both designs of ' warnings
+[ "$(tr ' ' '\n' < warnings | grep -c '^"c[0-9]*",*$')" = 12500 ]
+
+"$PROGRAM" experiments.json events.csv --exclude staff --json > export 2> warnings
+[ "$(tr '{' '\n' < export | grep -c '^"customer":')" = 50001 ]
+
+"$PROGRAM" experiments.json events.csv --exclude staff --compare 2> warnings | tr -s ' ' > squeezed
+grep -q '^assigned 1 1 100.0% 50,000 50,000 100.0% ' squeezed
+grep -qx 'held_back 0 12,500' squeezed
