@@ -17,6 +17,16 @@ pub fn parse(text: Str) -> Set<Text> {
 // Removes the listed accounts. Returns the ids of those who saw both designs, since they mustn't be
 // dropped quietly.
 pub fn leave_out(edit outcomes: List<Outcome>, listed: Set<Text>) -> List<Text> {
+  // Everyone else stays, in order and unchanged.
+  claim outcomes == (old outcomes).filter(outcome => not listed.has(outcome.customer))
+
+  // Nobody is named unless they're listed and saw both, and everyone like that is.
+  claim every id: Text {
+    result.has(id)
+      == (listed.has(id)
+        and any outcome in old outcomes { outcome.customer == id and outcome.saw_both() })
+  }
+
   saw_both = outcomes
     .filter(outcome => listed.has(outcome.customer) and outcome.saw_both())
     .map(outcome => outcome.customer)

@@ -14,6 +14,7 @@ import ./experiments { Experiment }
 import ./export { export }
 import ./outcomes { Outcome, rebuild }
 import ./report { report }
+import ./rules
 import ./timeline { timeline }
 
 // Rebuilds which design each customer really saw. EXPERIMENTS is a JSON file, and EVENTS are CSV
@@ -122,10 +123,34 @@ fn warn_of_left_out(experiment: Experiment, saw_both: [Text]) {
 
 // The outcomes that the report, the comparison and the JSON are made from.
 fn results(experiment: Experiment, customers: [Customer], listed: Set<Text>) -> List<Outcome> {
+  // No listed account is there. Everyone else who takes part is, just as with no list.
+  claim every outcome in result { not listed.has(outcome.customer) }
+  claim result == rebuild(experiment, customers).filter(outcome => not listed.has(outcome.customer))
+
+  // What they saw and did comes from their own events alone, whoever shares their devices.
+  claim every customer in customers {
+    if not listed.has(customer.id) and rules.takes_part(experiment, customer.events) {
+      result.has(Outcome.new(experiment, customer))
+    }
+  }
+
+  // Someone who saw both designs is either there or passed to the warning.
+  claim every customer in customers {
+    if rules.saw(experiment, customer.events, :control)
+        and rules.saw(experiment, customer.events, :trial) {
+      (any outcome in result { outcome.customer == customer.id and outcome.saw_both() })
+        or any warn_of_left_out(_, named) returned _ { named.has(customer.id) }
+    }
+  }
+
   var outcomes = rebuild(experiment, customers)
   saw_both = leave_out(edit outcomes, listed)
   warn_of_left_out(experiment, saw_both)
   outcomes
+}
+
+spec fn are_unlisted(outcomes: [Outcome], everyone: [Outcome], listed: Set<Text>) -> Bool {
+  outcomes == everyone.filter(outcome => not listed.has(outcome.customer))
 }
 
 fn render(
@@ -134,6 +159,19 @@ fn render(
   customers: [Customer],
   listed: Set<Text>,
 ) -> Text {
+  // Every kind of output but --customer's is made from the unlisted customers, and all of them.
+  claim before report(experiment, outcomes) {
+    are_unlisted(outcomes, rebuild(experiment, customers), listed)
+  }
+
+  claim before compare(experiment, outcomes, _) {
+    are_unlisted(outcomes, rebuild(experiment, customers), listed)
+  }
+
+  claim before export(experiment, outcomes) {
+    are_unlisted(outcomes, rebuild(experiment, customers), listed)
+  }
+
   if options.customer is some(id) {
     customer = customers.first_where(each => each.id == id)
       else fail Failure.invalid_input("the logs have no customer \"{id}\"")
