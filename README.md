@@ -24,6 +24,7 @@ Build it with `stet build`, which writes tmp/main. Then:
     tmp/main example/experiments.json example/events.csv --json
     tmp/main example/experiments.json example/events.csv --compare
     tmp/main example/experiments.json example/events.csv --compare --within 7
+    tmp/main example/experiments.json example/events.csv --exclude staff.txt
 
 The first prints [example/report.txt](example/report.txt), which includes:
 
@@ -35,7 +36,8 @@ The first prints [example/report.txt](example/report.txt), which includes:
 `--customer` shows one person's exposure periods, with their actions inside them. `--json` prints a
 line for each experiment, with its totals and every customer's periods, crossovers and actions.
 `--compare` prints [a comparison of the designs](#comparing-the-designs) in place of the report. No
-two of those three can be used together.
+two of those three can be used together. `--exclude`
+[leaves out staff and test accounts](#leaving-out-staff-and-test-accounts), and can go with any.
 
 It exits with 1 for invalid input or an unknown `--customer`, 2 for a wrong option or a file that
 can't be read as UTF-8, 3 if output was lost, and 141 if its reader closed the pipe. Logs are held
@@ -88,6 +90,31 @@ Given weeks, most customers act under either design. With `--within DAYS`, a who
 exposure. A reassignment or a crossover doesn't restart it. Nobody is left out because `ends` or the
 end of the logs cut their time short, so rates run low until everyone has had the full time.
 
+## Leaving out staff and test accounts
+Accounts that were told to try the trial can make it look like a winner. `--exclude FILE` leaves them
+out of every experiment: the report's totals, `Assigned` included, its tables and lists, the
+comparisons and the JSON. Everyone else's results stay the same, even if they share a device with a
+listed account.
+
+The file is UTF-8, with one id on each line and no header:
+
+    qa1
+    test user
+
+- An id has to match the logs' `customer` whole, and in the same case.
+- Spaces and tabs around an id, blank lines, Windows line endings and a leading byte order mark are
+  ignored. An empty file excludes nobody.
+- An id that's listed twice, or isn't in the logs, is no error and gets no warning, so one list can
+  serve for every export. That also means that a misspelled id goes unnoticed.
+- To use several lists, give `--exclude` once for each.
+
+A listed account's rows are still checked, so an invalid one stops the run, and the warnings still go
+by all of the rows. `--customer` shows a listed account as it does any other, so a tester can check
+their own phone. Nobody who saw both designs is dropped quietly, so a listed account that did is
+named on standard error:
+
+    exposure: left out 2 listed accounts that saw both designs of "transfer-form": "qa1", "qa7"
+
 ## The experiments file
 A JSON list, as in [example/experiments.json](example/experiments.json).
 
@@ -129,7 +156,8 @@ These go to standard error, and change neither the output nor the exit code. The
   since the name may be misspelled;
 - each log that repeats actions from the logs before it on the command line, with the same customer,
   name and instant. Rows have no ids, so the repeats are still counted. If your exports overlap, trim
-  them and run it again.
+  them and run it again;
+- each experiment in which accounts that `--exclude` left out saw both designs. It names them all.
 
 ## Why a customer crossed over
 A crossover is a view of a different design from the one last seen, or a first view of the design
@@ -172,8 +200,9 @@ it ends.
   others do.
 
 **The results**
-- They have everyone who was assigned or saw a design, once each, and nobody else. Anyone who saw
-  both designs is there, and is mixed if they were assigned. Nobody else is marked as seeing both.
+- Apart from listed accounts, they have everyone who was assigned or saw a design, once each, and
+  nobody else. Any of those who saw both designs is marked so, and is mixed if they were assigned.
+  Nobody else is marked as seeing both.
 - Each customer's original assignment is their first. Clean, mixed and unexposed customers are
   counted under it, and add up to those assigned.
 - For each customer in the results, each of the experiment's actions is there once, at its own time.
@@ -194,10 +223,17 @@ it ends.
   seen before it.
 - The causes add up to each design's mixed customers, each counted by their first crossover.
 
+**Leaving out accounts**
+- The report, the comparisons and the JSON are made from results that have no listed account.
+- Everyone else is in those results just as they'd be with no list, with the same group, periods,
+  crossovers and actions. Those come from their own events alone, whoever shares their devices.
+- Anyone who saw both designs is either in those results or passed to the warning that names them.
+
 The proofs stop at those values. These are only tested:
 
 - reading the experiments file, turning a row's cells into an event, and keeping events of one kind
   at one instant in the order that they were read;
+- reading the lists of accounts, and that `--customer` ignores them;
 - that the command reads all its files into one log, and runs every experiment;
 - which cause is given where several fit, the time of a reassignment, and which device the customer
   last used, which decides between `caught_up` and `other_device`;
@@ -207,6 +243,6 @@ The proofs stop at those values. These are only tested:
   the exit codes.
 
 The tests compare the whole report, the comparison, each customer's timeline and every customer's
-JSON with a slow, separate model, on random logs in several files. They also run a million events
-through the built program. Nothing proves that a run can't panic: indexes and sums that aren't
-proved safe are checked as it runs.
+JSON with a slow, separate model, on random logs in several files, and `--exclude` with filtering
+those logs by hand. They also run a million events through the built program. Nothing proves that a
+run can't panic: indexes and sums that aren't proved safe are checked as it runs.
