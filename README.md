@@ -175,74 +175,77 @@ that wasn't originally assigned. In the JSON, each has one of these causes.
 | `not_assigned` | The customer had no assignment at the time |
 
 ## What's proved, and what's tested
-These are proved for any run that finishes. An experiment's views and actions are those before
-it ends.
+The rules below are proved for any run that finishes. They cover how the results are worked out, and
+not how they're printed. In them, "saw" means a view that counts, as the top of this page describes,
+and an experiment has only the events from before its `ends`.
 
 **Reading the logs**
-- Each row of an accepted file becomes one event, or is counted as left out. Only an assignment or a
-  download for an unknown experiment is left out. Reading a file keeps the earlier files' events.
+- Each row of an accepted file becomes one event, except that an assignment or a download for an
+  unknown experiment is counted as left out. A later file never removes an earlier one's events.
 - An id is one customer, however many files it's in. They have each of their events once, in time
-  order, with different kinds at one instant in the order that NOTES.md gives.
-- An action's name is recorded as taken only if an action row has it, and always if one does.
-- A file's number of repeats is the number of its action rows that have the same customer, name and
-  instant as one in an earlier file. Those rows become events like any other.
+  order. Different kinds of event at one instant go in the order that NOTES.md gives.
+- The warning that nobody took an action goes by an exact list of the actions in the logs.
+- The warning about repeats goes by an exact count of the file's action rows that have the same
+  customer, name and instant as one in an earlier file. Those rows still become events.
 
 **What a customer saw**
-- The replay finds exactly the views that count under the experiment's rules, each with the design
-  that it showed. [src/rules.stet](src/rules.stet) states those rules, apart from the replay's code.
+- Exactly the views that count are found, each with the design that the experiment's rules say it
+  showed. [src/rules.stet](src/rules.stet) states those rules, separately from the code that applies
+  them.
 - No view of the trial is missed, and nor is any view of a design after the customer was assigned or
   saw the trial. Where the experiment says `neither`, no view of a downloaded design is missed.
-- Where devices fall back on the control, no view of it counts, or begins a period, from before both
-  the customer's assignment and their first sight of the trial.
+- Where devices fall back on the control, a view of it never counts until the customer has been
+  assigned or has seen the trial.
 - One device's downloads, launches and views never change another's settings.
-- Every exposure period begins at a view of one of the experiment's screens, so downloads alone
-  expose nobody. One begins at the first view that counts and at each change of design, and no
-  others do.
+- An exposure period begins at the first view that counts and at each change of design, and nowhere
+  else. So downloads alone expose nobody.
 
 **The results**
-- Apart from listed accounts, they have everyone who was assigned or saw a design, once each, and
-  nobody else. Any of those who saw both designs is marked so, and is mixed if they were assigned.
-  Nobody else is marked as seeing both.
+- They have everyone who was assigned or saw a design, once each, apart from the accounts that
+  `--exclude` lists. They have nobody else.
+- A customer in them is marked as seeing both designs if they did, and only then. If they were also
+  assigned, they're mixed.
 - Each customer's original assignment is their first. Clean, mixed and unexposed customers are
   counted under it, and add up to those assigned.
-- For each customer in the results, each of the experiment's actions is there once, at its own time.
+- For each customer in them, each of the experiment's actions is there once, at its own time.
 - An action is credited to the design last seen strictly before it, and never to a later exposure.
-  With no exposure yet, it's "before assignment" only if the customer hadn't been assigned. The
-  counts for an action's table have each of a group's actions in just the right column.
+  With no exposure yet, it's "before assignment" only if the customer hadn't been assigned. An
+  action's table counts it once, in the right column, if the customer was ever assigned.
 - Every period after a customer's first has one crossover, and so does a first period of the design
   that they weren't originally assigned. There are no others.
-- A crossover's cause fits the customer's assignment and the device's settings at that view. A
-  download is blamed only if the customer was assigned the other design when it was made.
+- A crossover's cause fits the customer's assignment, and their settings on that device, at that
+  view. A download is blamed only if the customer was assigned the other design when it was made.
 
 **The comparisons**
 - Each side of a comparison has as many customers as the report's totals give it, whatever they did
-  and whatever the time limit. So do the shares behind an "Uneven" line.
-- Its number who acted counts each of those customers once if they have an action that counts, and
-  counts nobody else. An action counts just when the rules above say so, time limit included. So
-  none counts from before the first assignment or, among the exposed and the clean, with no design
-  seen before it.
+  and whatever the time limit. "Uneven" lines go by the same numbers.
+- `Acted` counts a customer once if they have an action that counts, as
+  [Comparing the designs](#comparing-the-designs) describes, and counts nobody else. No action counts
+  from before the first assignment, or after the time limit. Among the exposed and the clean, none
+  counts unless a design was seen before it.
 - The causes add up to each design's mixed customers, each counted by their first crossover.
 
 **Leaving out accounts**
-- The report, the comparisons and the JSON are made from results that have no listed account.
-- Everyone else is in those results just as they'd be with no list, with the same group, periods,
-  crossovers and actions. Those come from their own events alone, whoever shares their devices.
-- Anyone who saw both designs is either in those results or passed to the warning that names them.
+- Once an id has been read from a list, that account is left out of the results that the report, the
+  comparisons and the JSON are made from. Reading the lists is only tested.
+- Everyone else keeps the group, periods, crossovers and actions that they'd have with no list,
+  whoever shares their devices.
+- Anyone who saw both designs is either in the results or among the names for the warning.
 
-The proofs stop at those values. These are only tested:
-
-- reading the experiments file, turning a row's cells into an event, and keeping events of one kind
-  at one instant in the order that they were read;
-- reading the lists of accounts, and that `--customer` ignores them;
-- that the command reads all its files into one log, and runs every experiment;
-- which cause is given where several fit, the time of a reassignment, and which device the customer
-  last used, which decides between `caught_up` and `other_device`;
-- a period's number of views and its last view, and who was reassigned or had downloaded a setting;
-- the rates, differences and intervals, whether groups are uneven, and the causes' names and order;
-- all that's printed, including the report's lists and its lines below the totals, the warnings and
+**Only tested**
+- Reading the options, the experiments file and a row's cells, and which files are refused.
+- That the command uses every log, list and experiment that it's given, and the limit from
+  `--within`, and that `--customer` ignores the lists.
+- That events of one kind at one instant stay in the order that they were read.
+- Which cause is given where several fit, the time of a reassignment, and which device the customer
+  last used, which decides between `caught_up` and `other_device`.
+- A period's end, its number of views and its last view, and who was reassigned or had downloaded a
+  setting.
+- The rates, differences and intervals, whether groups are uneven, and the causes' names and order.
+- All that's printed, including the report's lists and its lines below the totals, every warning and
   the exit codes.
 
-The tests compare the whole report, the comparison, each customer's timeline and every customer's
-JSON with a slow, separate model, on random logs in several files, and `--exclude` with filtering
-those logs by hand. They also run a million events through the built program. Nothing proves that a
-run can't panic: indexes and sums that aren't proved safe are checked as it runs.
+On random logs in several files, the tests compare the report, the comparison, each customer's
+timeline and the JSON with a slow, separate model. They check `--exclude` against filtering those
+logs by hand, and run a million events through the built program. Nothing proves that a run can't
+crash: indexes and sums that aren't proved safe are checked as it runs.
