@@ -52,3 +52,53 @@ Worst first. The examples use the files in example/, where `Assigned` totals 5.
 
 The gaps that the owner has already accepted behave as NOTES.md says: ties, overlapping logs, and
 another customer's launch of a shared device.
+
+## 2027-01-09, of 7b3f5b3
+A second review of the same code, which looked where the first didn't. **It found one small bug,** a
+panic on a rare experiments file, and no wrong answer. The first review's questions are still open.
+
+### The bug
+1. **An experiments file that begins with two byte order marks causes a panic.** A script makes such
+   a file if it reads one that has a mark as plain UTF-8, and saves it with a mark, as Python's
+   `utf-8-sig` does.
+
+       { printf '\357\273\277\357\273\277'; cat example/experiments.json; } > twice.json
+       tmp/main twice.json example/events.csv
+
+   - **The right answer** is the usual report, as with one mark, or a message that names the file
+     and exit code 1, as with three. README.md gives 1 for invalid input, and has no code 101.
+   - **The program** printed `stopped: Panic at src/experiments.stet:94 "the experiments were just
+     read"` and a stack trace, and exited with 101. It did the same with `--json` and `--compare`.
+
+### What was tried, on the built program
+- About 70 odd experiments files: wrong types, repeated and misspelled fields, deep nesting, and
+  many ways to write `ends`.
+- 1,000 random logs of 30 customers each, with many ties, against a new model of what's printed. All
+  14,768 explanations of crossovers were true of the rows, and covered all eight causes. The report's
+  three lists, its lines below the totals, the table of causes and 5,000 `--customer` timelines agreed.
+- About 30 odd logs: extra and repeated columns, cells of several lines, the line numbers in errors,
+  and ids such as `null` and `007`. Control characters and wide letters in names and ids.
+- Readers that stall for up to 40 seconds, and non-blocking pipes. No output or warning was lost.
+- A 4.4 GB log, 20,000 columns, 500,000 devices, a million events at one instant, a million unknown
+  experiments, and 500 real ones. That last was the slowest, at 10 seconds.
+
+### For the owner to decide
+Worst first. Each changes the files in example/, and exits with 0 and no warning.
+
+1. **Logs that lack a whole kind of row give a believable, wrong report.** This happens if each kind
+   is exported to its own file, and one is forgotten. With no `launch` rows, or no `download` rows,
+   nobody is found to have seen guided: ann becomes mixed, and cy, who saw both, becomes clean.
+   Missing views and actions get a warning. Should an experiment with no assignments, no downloads,
+   or no launches under `next_launch` get one too?
+2. **A phone's clock that's slightly slow can lose a download.** Move ann's blank download to
+   07:59:59, a second before her assignment. It does nothing, as NOTES.md says, so she goes from clean
+   to "mixed, saw only classic", and her action is credited to classic. If customers are assigned
+   when their phone first asks for its settings, this could be common. Should the run say how many
+   downloads it ignored, or README.md advise logging each download's design?
+3. **Two stray quotes in an ignored column hide the rows between them.** Add a column `note`, with
+   `"cut off` on line 10 and `screen 6"` on line 13. That's valid CSV for one long cell, so lines 11
+   to 13 are never seen, and bob, who saw both designs, "saw only classic". It takes an exporter that
+   doesn't escape quotes, and one stray quote alone is refused. Should a cell of several lines get a
+   warning?
+4. A smaller thing: an `ends` of `9999-12-31T23:59:59-08:00`, meant as "never", is written in the JSON
+   as `+010000-01-01T07:59:59.000Z`, which isn't RFC 3339. The results aren't affected.
