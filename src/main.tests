@@ -1276,3 +1276,31 @@ test "--exclude gives what filtering the logs by hand does, and names whoever sa
     expect run_command("{command} --customer ann") == run_command("{unfiltered} --customer ann")
   })
 }
+
+test "a malformed list is refused, with the line of its first bad id" with scenarios {
+  with_tool(() => {
+    (list, problem) = each(
+      ("\u{feff}ann\r\n\u{feff}bob\r\n", "2: the id contains a byte order mark"),
+      ("test user\n\nann\rbob\r", "3: the id contains a control character"),
+      ("a\u{0}n\u{0}n\u{0}\n\u{0}b\u{0}o\u{0}b\u{0}", "1: the id contains a control character"),
+      ("\"ann\"\n\"bob\"\n", "1: the id contains a double quote"),
+      ("ann,\nbob,\n", "1: the id contains a comma"),
+      ("ann\nbob\u{a0}\n", "2: the id contains a no-break space"),
+    )
+    write_file("tests.txt", "cy\n")
+    write_file("staff.txt", list)
+    option = each("", "--json", "--compare", "--customer ann")
+    expect run_command("e.json log.csv --exclude tests.txt --exclude staff.txt {option}")
+      == refused(1, "staff.txt:{problem}")
+  })
+}
+
+test "a log that's taken for a forgotten list is refused" with scenarios {
+  with_tool(() => {
+    rows = example_events.utf8_lossy().lines()
+    write_file("jan.csv", rows[..14].join("\n"))
+    write_file("feb.csv", header + rows[14..].join("\n"))
+    expect run_command("e.json --exclude jan.csv feb.csv")
+      == refused(1, "jan.csv:1: the id contains a comma")
+  })
+}
