@@ -1304,3 +1304,61 @@ test "a log that's taken for a forgotten list is refused" with scenarios {
       == refused(1, "jan.csv:1: the id contains a comma")
   })
 }
+
+// A line of a list, as an editor, a spreadsheet or `cat` might leave it.
+data SavedLine { account: Account, wrapping: Wrapping, ending: Ending }
+
+type Account = ann | bob | cy | dee
+
+table Wrapping | before: Str | after: Str {
+  plain        | ""          | ""
+  padded       | " \t"       | "\t "
+  marked       | "\u{feff}"  | ""
+  quoted       | "\""        | "\""
+  in_a_row     | ""          | ","
+  in_a_column  | ""          | "\tstaff"
+  pasted       | ""          | "\u{a0}"
+}
+
+table Ending | characters: Str {
+  unix       | "\n"
+  windows    | "\r\n"
+  old_mac    | "\r"
+  doubled_cr | "\r\r\n"
+  mainframe  | "\u{85}"
+  null_byte  | "\u{0}"
+}
+
+test "however a list was saved, it's refused or leaves out exactly its accounts" (
+  lines: List<SavedLine>,
+  is_utf16: Bool,
+) with scenarios {
+  text = lines
+    .map(
+      line => line.wrapping.before
+        + line.account.name
+        + line.wrapping.after
+        + line.ending.characters
+    )
+    .join("")
+  is_well_formed = not is_utf16
+    and lines.all(line => line.wrapping is :plain | :padded and line.ending is :unix | :windows)
+  with_tool(() => {
+    write_file(
+      "staff.txt",
+      if is_utf16 { text.char_list().map(c => "{c}\u{0}").join("") } else { text },
+    )
+    others = example_events.utf8_lossy()
+      .lines()
+      .filter(row => not lines.any(line => row.contains(",{line.account.name},")))
+    write_file("others.csv", others.join("\n"))
+
+    run = run_command("e.json log.csv --exclude staff.txt")
+    if run.exit_code == 0 {
+      expect run.stdout == run_command("e.json others.csv").stdout
+    } else {
+      expect not is_well_formed
+      expect run.exit_code == 1 and run.stdout == "" and run.stderr.contains(" staff.txt:")
+    }
+  })
+}
