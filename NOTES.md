@@ -32,6 +32,7 @@
 17. An account that `--exclude` lists adds to no total, action table or comparison.
 18. Everyone who isn't listed keeps exactly their group, periods, crossovers and actions, even if they
     share a device with a listed account.
+19. A list is either refused, or leaves out exactly the accounts on its lines.
 
 ## Other rules
 
@@ -87,11 +88,14 @@
 - The time limit changes neither the "Uneven" lines nor the causes.
 
 ### Leaving out accounts
-- A line of the list is one id, taken as it's written, with no quoting and no comments. A line ends
-  only at LF or CR LF.
+- A line of a list ends only at LF or CR LF. Any other CR is a control character, even at the end of
+  the file, and so is a tab inside an id.
+- The control characters are U+0000 to U+001F and U+007F to U+009F, and the no-break space is U+00A0.
+  Other invisible characters, such as U+202F and U+200B, are part of the id.
+- If an id has several such characters, the refusal names the first.
 - If `--exclude` is given more than once, the accounts in all of its files are left out.
 - The lists are read after the experiments file and before the logs, also with `--customer`. So one
-  that can't be read exits with 2, even if a log is invalid too.
+  that can't be read exits with 2, and a malformed one is refused, even if a log is invalid too.
 
 ### Ties
 - Events with the same time go in this order: assignments, launches, downloads, actions and views.

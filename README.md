@@ -107,6 +107,14 @@ The file is UTF-8, with one id on each line and no header:
 - An id that's listed twice, or isn't in the logs, is no error and gets no warning, so one list can
   serve for every export. That also means that a misspelled id goes unnoticed.
 - To use several lists, give `--exclude` once for each.
+- There's no quoting, and there are no comments.
+
+A list is refused if an id contains a comma, a double quote, a control character, a byte order mark
+or a no-break space, so such ids can't be listed. That catches lists that were joined together or
+saved in another form, and a log that's in a list's place. The run exits with 1, prints no results,
+and says where the first such id is:
+
+    exposure: staff.txt:2: the id contains a byte order mark
 
 A listed account's rows are still checked, so an invalid one stops the run, and the warnings still go
 by all of the rows. `--customer` shows a listed account as it does any other, so a tester can check

@@ -3,15 +3,34 @@ import ./outcomes { Outcome }
 
 const padding = ascii_set(" \t")
 
+pub data InvalidList { line: Int, reason: Text }
+
 // Reads a list with one id on each line. `lines` drops a byte order mark and Windows line endings.
 pub fn parse(text: Str) -> Set<Text> {
   var ids = Set<Text>()
-  for line in text.lines() {
+  for index, line in text.lines() {
     id = line.trim_chars(padding)
+    for character in id.chars {
+      if sign_of_damage(character) is some(sign) {
+        fail InvalidList { line: index + 1, reason: "the id contains {sign}" }
+      }
+    }
+
     if not id.is_empty() { ids.add(id) }
   }
 
   ids
+}
+
+// These come from a list that was saved in another form, or from a file that isn't a list. The id
+// would match nobody, and so its account would stay in the results.
+table sign_of_damage(character: Char) -> Str? {
+  ','                                       => "a comma"
+  '"'                                       => "a double quote"
+  '\u{0}'..='\u{1f}' or '\u{7f}'..='\u{9f}' => "a control character"
+  '\u{feff}'                                => "a byte order mark"
+  '\u{a0}'                                  => "a no-break space"
+  else                                      => none
 }
 
 // Removes the listed accounts. Returns the ids of those who saw both designs, since they mustn't be

@@ -57,7 +57,15 @@ fn read_experiments(file: cli.File) -> List<Experiment> {
 
 fn read_listed(files: [cli.File]) -> Set<Text> {
   var listed = Set<Text>()
-  for file in files { listed.add_all(exclusions.parse(read_text(file))) }
+  for file in files {
+    text = read_text(file)
+    ids = exclusions.parse(text) catch e {
+      fail Failure.invalid_input("{file.text()}:{e.line}: {e.reason}")
+    }
+
+    listed.add_all(ids)
+  }
+
   listed
 }
 
