@@ -1362,3 +1362,32 @@ test "however a list was saved, it's refused or leaves out exactly its accounts"
     }
   })
 }
+
+fn missing_export(event: Str, experiment: Str = "transfer-form") -> Text {
+  "exposure: the logs have no {event} row for \"{experiment}\", so an export may be missing\n"
+}
+
+test "a forgotten export of launches or downloads gets a warning" with scenarios {
+  with_tool(() => {
+    (event, cause) = each(("launch", "held_back "), ("download", "no_setting"))
+    rows = example_events.utf8_lossy().lines().filter(row => not row.contains(",{event},"))
+    write_file("x.csv", rows.join("\n"))
+    output = """
+      == transfer-form: classic (control) or guided (trial)
+      A setting takes effect at the first launch after it's downloaded.
+
+      Customers who took transfer_sent
+      Among     classic  Acted   Rate  guided  Acted    Rate  Difference    95% interval
+      assigned        2      1  50.0%       3      3  100.0%       +50.0  -30.3 to +90.3
+      exposed         2      1  50.0%       2      2  100.0%       +50.0  -39.8 to +89.8
+      clean           2      1  50.0%       0      0       -           -               -
+
+      Why customers were mixed
+      First crossover  classic  guided
+      {cause}             0       2
+
+      """
+    expect run_command("e.json x.csv --compare")
+      == CommandResult { ..printed(output), stderr: missing_export(event) }
+  })
+}
