@@ -5,6 +5,7 @@ import server/scenarios { CommandResult, run_command, start_command, write_file 
 import ./experiments { Fallback, Rule }
 import ./model { Sample, Terms }
 import ./model_text { expected_report, expected_timeline }
+import ./model_warnings { missing_events }
 import ./samples { header, second }
 
 const example_experiments: [u8] = embed "../example/experiments.json"
@@ -1390,4 +1391,71 @@ test "a forgotten export of launches or downloads gets a warning" with scenarios
     expect run_command("e.json x.csv --compare")
       == CommandResult { ..printed(output), stderr: missing_export(event) }
   })
+}
+
+// Runs the sample with every kind of output, and with all of its customers listed.
+fn expect_warnings(sample: Sample, topic: Str, expected: Str) {
+  command = write_sample(sample)
+  write_file("staff.txt", "ann\nbob\ncy\n")
+  for option in ["", "--json", "--compare", "--customer ann", "--exclude staff.txt"] {
+    run = run_command("{command} {option}")
+    expect run.stderr.lines().filter(line => line.contains(topic)) == expected.lines()
+
+    is_unknown = option == "--customer ann" and not sample.rows.any(row => row.customer == "ann")
+    expect run.exit_code == if is_unknown { 1 } else { 0 }
+  }
+}
+
+// The rows of one event, which may have been exported for one experiment alone.
+table Export     | event: Str | experiment: Str? {
+  assigns        | "assign"   | none
+  form_assigns   | "assign"   | "form"
+  downloads      | "download" | none
+  logo_downloads | "download" | "logo"
+  launches       | "launch"   | none
+  views          | "view"     | none
+  actions        | "action"   | none
+}
+
+fn Sample.forgetting(self, forgotten: [Export]) -> Sample {
+  from self
+
+  rows = @rows.filter(
+    row => not forgotten.any(
+      each => each.event == row.event and (each.experiment else row.name) == row.name
+    )
+  )
+  Sample { rows, terms: @terms }
+}
+
+test "a forgotten export never changes the results without a new warning" (
+  seed: u64,
+  size: u8,
+  terms: Terms,
+) with scenarios {
+  sample = Sample.new(seed, size, terms)
+  with_tool(() => {
+    whole = run_command("{write_sample(sample)} --json")
+    for forgotten in Export.all {
+      damaged = run_command("{write_sample(sample.forgetting([forgotten]))} --json")
+      expect damaged.stdout == whole.stdout
+        or damaged.stderr.lines()
+          .any(line => line.contains("the logs have no") and not whole.stderr.contains(line))
+    }
+  })
+}
+
+test "each experiment warns of exactly the rows that it lacks" (
+  seed: u64,
+  size: u8,
+  terms: Terms,
+  forgotten: List<Export>,
+) with scenarios {
+  sample = Sample.new(seed, size, terms).forgetting(forgotten)
+  var expected = ""
+  for name in ["logo", "form"] {
+    for event in missing_events(sample, name) { expected += missing_export(event, name) }
+  }
+
+  with_tool(() => expect_warnings(sample, "an export may be missing", expected))
 }

@@ -1,0 +1,19 @@
+// The warnings about damaged logs, worked out slowly from a sample's rows. They go by all of the
+// rows, so these look at neither the experiment's end nor a list of accounts.
+import ./model { Sample }
+
+// The events that an experiment needs and has no row of.
+pub fn missing_events(sample: Sample, experiment: Str) -> List<Text> {
+  var missing = List<Text>()
+  for event in ["assign", "download"] {
+    if not sample.rows.any(row => row.event == event and row.name == experiment) {
+      missing.push(event)
+    }
+  }
+
+  if sample.terms.rule is :next_launch and not sample.rows.any(row => row.event == "launch") {
+    missing.push("launch")
+  }
+
+  missing
+}
