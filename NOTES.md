@@ -33,6 +33,7 @@
 18. Everyone who isn't listed keeps exactly their group, periods, crossovers and actions, even if they
     share a device with a listed account.
 19. A list is either refused, or leaves out exactly the accounts on its lines.
+20. A warning about a damaged log appears exactly when its rule says, whatever the kind of output.
 
 ## Other rules
 
@@ -119,11 +120,14 @@
 
 ### Warnings
 They go to standard error in this order, also with `--json` and `--compare`. `--customer` gets all
-but the last, since it leaves nobody out. Listed accounts' rows count toward all of them.
+but the last, since it leaves nobody out. Listed accounts' rows count toward all of them, and rows
+from `ends` on toward all but the last.
 - Rows for an experiment that isn't in the experiments file are left out, with a warning.
 - An experiment's screen that nobody viewed gets a warning.
 - An experiment's action that no action row names, whoever's and whenever, gets one warning, even if
   the experiment lists it twice. If two experiments have it, each gets one.
+- Each experiment gets a warning for each kind of row that it lacks: `assign`, `download` and then
+  `launch`. A blank download is a `download` row even if it does nothing, and anyone's launch will do.
 - Each file that has repeats gets one warning with their number, in the order given. An action row is
   a repeat if an earlier file has one with the same customer, name and instant, whatever the device
   and whether or not an experiment names it. Equal rows within one file don't make each other

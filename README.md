@@ -162,6 +162,8 @@ These go to standard error, and change neither the output nor the exit code. The
 - each experiment that the logs have but the experiments file doesn't, whose rows are left out;
 - each of an experiment's screens that nobody viewed, and each of its actions that nobody took,
   since the name may be misspelled;
+- each of these that an experiment lacks, since an export may have been forgotten: an `assign` row of
+  its own, a `download` row of its own and, under `next_launch`, any `launch` row;
 - each log that repeats actions from the logs before it on the command line, with the same customer,
   name and instant. Rows have no ids, so the repeats are still counted. If your exports overlap, trim
   them and run it again;

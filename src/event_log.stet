@@ -31,6 +31,9 @@ pub type EventLog {
   by_customer: Map<Text, List<Event>> = Map(),
   pub readonly viewed_screens: Set<Text> = Set(),
   pub readonly taken_actions: Set<Text> = Set(),
+  pub readonly assigned_experiments: Set<Text> = Set(),
+  pub readonly downloaded_experiments: Set<Text> = Set(),
+  pub readonly has_launch: Bool = false,
   // How many rows were left out, for each experiment that the experiments file doesn't have.
   pub readonly unknown_experiments: Map<Text, Int> = Map(),
   // The action rows of the file that was added last, and those of the files before it.
@@ -163,11 +166,16 @@ fn EventLog.add_row(edit self, experiments: [Experiment], row: Row) {
   customer = required(row.customer, "customer")
 
   if read_what(experiments, row) is some(what) {
-    if what is :view(_, screen) { @viewed_screens.add(screen) }
     event = Event { time: at, what }
-    if what is :action(name) {
-      @taken_actions.add(name)
-      @latest_actions.push(Entry { customer, event })
+    match what {
+      :assign(experiment, _) => @assigned_experiments.add(experiment)
+      :download(_, experiment, _) => @downloaded_experiments.add(experiment)
+      :launch(_) => @has_launch = true
+      :view(_, screen) => @viewed_screens.add(screen)
+      :action(name) => {
+        @taken_actions.add(name)
+        @latest_actions.push(Entry { customer, event })
+      }
     }
 
     @entries = proof_only(@entries + [Entry { customer, event }])

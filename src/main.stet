@@ -81,6 +81,7 @@ fn read_customers(described: [Experiment], files: [cli.File]) -> List<Customer> 
   }
 
   warn_of_misspellings(described, log)
+  for experiment in described { warn_of_missing_exports(experiment, log) }
   warn_of_overlaps(files, repeats)
   log.into_customers()
 }
@@ -109,6 +110,20 @@ fn warn_of_misspellings(described: [Experiment], log: EventLog) {
       }
     }
   }
+}
+
+// Logs that lack a whole kind of row still give a believable report.
+fn warn_of_missing_exports(experiment: Experiment, log: EventLog) {
+  name = experiment.name
+  if not log.assigned_experiments.has(name) { warn_of_missing("assign", name) }
+  if not log.downloaded_experiments.has(name) { warn_of_missing("download", name) }
+  if experiment.takes_effect is :next_launch and not log.has_launch {
+    warn_of_missing("launch", name)
+  }
+}
+
+fn warn_of_missing(event: Str, experiment: Str) {
+  _ = tell(0, "the logs have no {event} row for \"{experiment}\", so an export may be missing")
 }
 
 // Rows have no ids, so an action that's in two exports can't be told from one that was taken twice.

@@ -461,7 +461,8 @@ test "an action that nobody took gets a warning" with scenarios {
       """
     expect run_command("x.json x.csv") == CommandResult {
       ..printed(report),
-      stderr: "exposure: the logs have no action \"transfer-sent\", an action of \"transfer-form\"\n",
+      stderr: "exposure: the logs have no action \"transfer-sent\", an action of \"transfer-form\"\n"
+        + missing_export("download"),
     }
   })
 }
@@ -478,6 +479,8 @@ test "each experiment warns once of an action, after the warnings about screens"
       `exposure: the logs have no action "transfer", an action of "transfer-form"`,
       `exposure: the logs have no action "undo", an action of "transfer-form"`,
       `exposure: the logs have no action "undo", an action of "logo"`,
+      `exposure: the logs have no assign row for "logo", so an export may be missing`,
+      `exposure: the logs have no download row for "logo", so an export may be missing`,
     ]
   })
 }
@@ -527,7 +530,8 @@ test "an action that's in two logs counts twice, with a warning" with scenarios 
       """
     expect run_command("x.json monday.csv tuesday.csv --customer ann") == CommandResult {
       ..printed(report),
-      stderr: "exposure: tuesday.csv repeats 1 action from earlier files, and each repeat is counted\n",
+      stderr: missing_export("download")
+        + "exposure: tuesday.csv repeats 1 action from earlier files, and each repeat is counted\n",
     }
   })
 }
