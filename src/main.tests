@@ -1463,3 +1463,29 @@ test "each experiment warns of exactly the rows that it lacks" (
 
   with_tool(() => expect_warnings(sample, "an export may be missing", expected))
 }
+
+fn slow_clocks(downloads: Str, experiment: Str = "transfer-form") -> Text {
+  "exposure: \"{experiment}\" has {downloads} at most 60 seconds before the customer's first "
+    + "assignment. A slow clock may have lost a setting, so log each download's design\n"
+}
+
+test "a download that a slow clock loses gets a warning, and the result stays" with scenarios {
+  with_tool(() => {
+    write_file("x.csv", example_events.replace("09:00:00Z,ann", "07:59:59Z,ann"))
+    output = """
+      == transfer-form: classic (control) or guided (trial)
+      A setting takes effect at the first launch after it's downloaded.
+
+      ann: originally guided, mixed, saw only classic
+        2027-01-04T08:00:00Z assigned guided
+
+      Exposed to classic from 2027-01-04T12:01:00Z on
+        1 view, on phone
+        Crossover: was assigned guided, but phone had no setting in effect
+        2027-01-04T12:02:00Z transfer_sent
+
+      """
+    expect run_command("e.json x.csv --customer ann")
+      == CommandResult { ..printed(output), stderr: slow_clocks("1 blank download") }
+  })
+}
