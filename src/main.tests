@@ -3,9 +3,9 @@ import json
 import time
 import server/scenarios { CommandResult, run_command, start_command, write_file }
 import ./experiments { Fallback, Rule }
-import ./model { Sample, Terms }
+import ./model { Row, Sample, Terms }
 import ./model_text { expected_report, expected_timeline }
-import ./model_warnings { missing_events }
+import ./model_warnings { count_early_downloads, missing_events }
 import ./samples { header, second }
 
 const example_experiments: [u8] = embed "../example/experiments.json"
@@ -1488,4 +1488,25 @@ test "a download that a slow clock loses gets a warning, and the result stays" w
     expect run_command("e.json x.csv --customer ann")
       == CommandResult { ..printed(output), stderr: slow_clocks("1 blank download") }
   })
+}
+
+// Rows are spread out, so that gaps of 0, 59, 60 and 61 seconds all come up, and many are after the
+// experiment's end.
+test "each experiment warns of exactly the downloads that a slow clock may have lost" (
+  seed: u64,
+  size: u8,
+  terms: Terms,
+) with scenarios {
+  drawn = Sample.new(seed, size, terms)
+  rows = drawn.rows.map(row => Row { ..row, at: row.at / 4 * 30 + row.at % 2 })
+  sample = Sample { rows, terms }
+
+  var expected = ""
+  for name in ["logo", "form"] {
+    count = count_early_downloads(sample, name)
+    if count == 1 { expected += slow_clocks("1 blank download", name) }
+    if count > 1 { expected += slow_clocks("{count} blank downloads", name) }
+  }
+
+  with_tool(() => expect_warnings(sample, "slow clock", expected))
 }

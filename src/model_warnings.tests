@@ -17,3 +17,15 @@ pub fn missing_events(sample: Sample, experiment: Str) -> List<Text> {
 
   missing
 }
+
+// The blank downloads that have an assignment in the next minute, and none until then.
+pub fn count_early_downloads(sample: Sample, experiment: Str) -> Int {
+  rows = sample.rows.filter(row => row.name == experiment)
+  rows.count(download => {
+    assignments = rows.filter(row => row.event == "assign" and row.customer == download.customer)
+    download.event == "download"
+      and download.design == ""
+      and assignments.all(row => row.at > download.at)
+      and assignments.any(row => row.at <= download.at + 60)
+  })
+}
