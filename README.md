@@ -164,6 +164,10 @@ These go to standard error, and change neither the output nor the exit code. The
   since the name may be misspelled;
 - each of these that an experiment lacks, since an export may have been forgotten: an `assign` row of
   its own, a `download` row of its own and, under `next_launch`, any `launch` row;
+- each experiment with blank downloads that came before their customer's first assignment by 60
+  seconds or less, with their number. One at the assignment's instant isn't counted. Such a download
+  does nothing, so a phone whose clock is slightly slow can make a clean customer look mixed. To
+  avoid that, log each download's design;
 - each log that repeats actions from the logs before it on the command line, with the same customer,
   name and instant. Rows have no ids, so the repeats are still counted. If your exports overlap, trim
   them and run it again;

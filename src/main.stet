@@ -7,6 +7,7 @@ import io
 import system
 import ./compare { compare }
 import ./comparisons { Days }
+import ./early_downloads { count_early_downloads, max_clock_lag }
 import ./event_log { EventLog }
 import ./events { Customer }
 import ./exclusions { leave_out }
@@ -82,8 +83,10 @@ fn read_customers(described: [Experiment], files: [cli.File]) -> List<Customer> 
 
   warn_of_misspellings(described, log)
   for experiment in described { warn_of_missing_exports(experiment, log) }
+  customers = log.into_customers()
+  warn_of_slow_clocks(described, customers)
   warn_of_overlaps(files, repeats)
-  log.into_customers()
+  customers
 }
 
 // A name that the files spell differently would otherwise lose exposures or actions silently.
@@ -124,6 +127,20 @@ fn warn_of_missing_exports(experiment: Experiment, log: EventLog) {
 
 fn warn_of_missing(event: Str, experiment: Str) {
   _ = tell(0, "the logs have no {event} row for \"{experiment}\", so an export may be missing")
+}
+
+// The logs can't say what such a download fetched, so it's still ignored.
+fn warn_of_slow_clocks(described: [Experiment], customers: [Customer]) {
+  counts = count_early_downloads(customers)
+  for experiment in described {
+    count = counts.get(experiment.name) else continue
+    _ = tell(
+      0,
+      "\"{experiment.name}\" has {count.with_noun("blank download")} at most "
+        + "{max_clock_lag.seconds()} seconds before the customer's first assignment. "
+        + "A slow clock may have lost a setting, so log each download's design",
+    )
+  }
 }
 
 // Rows have no ids, so an action that's in two exports can't be told from one that was taken twice.

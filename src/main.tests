@@ -5,7 +5,7 @@ import server/scenarios { CommandResult, run_command, start_command, write_file 
 import ./experiments { Fallback, Rule }
 import ./model { Row, Sample, Terms }
 import ./model_text { expected_report, expected_timeline }
-import ./model_warnings { count_early_downloads, missing_events }
+import ./model_warnings { early_downloads_in, missing_events }
 import ./samples { header, second }
 
 const example_experiments: [u8] = embed "../example/experiments.json"
@@ -1503,7 +1503,7 @@ test "each experiment warns of exactly the downloads that a slow clock may have 
 
   var expected = ""
   for name in ["logo", "form"] {
-    count = count_early_downloads(sample, name)
+    count = early_downloads_in(sample, name)
     if count == 1 { expected += slow_clocks("1 blank download", name) }
     if count > 1 { expected += slow_clocks("{count} blank downloads", name) }
   }

@@ -19,7 +19,7 @@ pub fn missing_events(sample: Sample, experiment: Str) -> List<Text> {
 }
 
 // The blank downloads that have an assignment in the next minute, and none until then.
-pub fn count_early_downloads(sample: Sample, experiment: Str) -> Int {
+pub fn early_downloads_in(sample: Sample, experiment: Str) -> Int {
   rows = sample.rows.filter(row => row.name == experiment)
   rows.count(download => {
     assignments = rows.filter(row => row.event == "assign" and row.customer == download.customer)
