@@ -1510,3 +1510,40 @@ test "each experiment warns of exactly the downloads that a slow clock may have 
 
   with_tool(() => expect_warnings(sample, "slow clock", expected))
 }
+
+fn stray_quote(place: Str, rows: Str) -> Text {
+  "exposure: {place}: a stray quote may be hiding rows. The log has {rows} with a cell of several "
+    + "lines, starting here\n"
+}
+
+// Adds a column to the example's log, which is blank but for the notes on the given lines.
+fn log_with_notes(notes: [(Int, Str)]) -> Text {
+  var log = ""
+  for index, row in example_events.utf8_lossy().lines() {
+    note = notes.last_where(((line, _)) => line == index + 1)?.1 else ""
+    log += "{row},{note}\n"
+  }
+
+  log
+}
+
+test "two stray quotes get a warning, and the rows between them are still one cell" with scenarios {
+  with_tool(() => {
+    write_file("log.csv", log_with_notes([(1, "note"), (10, `"cut off`), (13, `screen 6"`)]))
+    output = """
+      == transfer-form: classic (control) or guided (trial)
+      A setting takes effect at the first launch after it's downloaded.
+
+      bob: originally guided, mixed, saw only classic
+        2027-01-04T08:00:00Z assigned guided
+
+      Exposed to classic from 2027-01-04T09:01:00Z on
+        1 view, on phone
+        Crossover: phone downloaded guided at 2027-01-04T09:00:02Z, but hadn't been launched since
+        2027-01-05T09:03:00Z transfer_sent
+
+      """
+    expect run_command("e.json log.csv --customer bob")
+      == CommandResult { ..printed(output), stderr: stray_quote("log.csv:10", "1 row") }
+  })
+}
