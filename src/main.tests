@@ -1547,3 +1547,47 @@ test "two stray quotes get a warning, and the rows between them are still one ce
       == CommandResult { ..printed(output), stderr: stray_quote("log.csv:10", "1 row") }
   })
 }
+
+// How many of the lines below it a note's quotes take in.
+type Reach = Int where 0 <= it <= 3
+
+// Writes the example's log with quoted notes, from the header down, and the rows that they leave
+// visible. Returns the warning that the log should get.
+fn write_quoted_log(name: Str, reaches: [Reach], ending: Str) -> Text {
+  rows = example_events.utf8_lossy().lines()
+  var notes = List<(Int, Str)>(), visible = List<Str>(), starts = List<Int>(), line = 1
+  for reach in reaches {
+    if line + reach > rows.size { break }
+
+    visible.push(rows[line - 1])
+    if reach == 0 {
+      notes.push((line, `"6"" screen, cracked"`))
+    } else {
+      notes.extend([(line, `"cut off`), (line + reach, `screen 6"`)])
+      starts.push(line)
+    }
+
+    line += reach + 1
+  }
+
+  write_file(name, log_with_notes(notes).replace("\n", ending))
+  write_file("visible-{name}", (visible + rows[line - 1..]).join("\n"))
+  first = starts.first() else return ""
+  stray_quote("{name}:{first}", if starts.size == 1 { "1 row" } else { "{starts.size} rows" })
+}
+
+test "each log warns of exactly the rows whose quotes could hide others" (
+  in_a: List<Reach>,
+  in_b: List<Reach>,
+) with scenarios {
+  with_tool(() => {
+    expected = write_quoted_log("a.csv", in_a, "\n") + write_quoted_log("b.csv", in_b, "\r\n")
+    write_file("staff.txt", "ann\nbob\ncy\ndee\neli\n")
+    for option in ["", "--json", "--compare", "--customer ann", "--exclude staff.txt"] {
+      run = run_command("e.json a.csv log.csv b.csv {option}")
+      expect run.stderr.lines().filter(line => line.contains("stray quote")) == expected.lines()
+      expect run.exit_code == 0
+      expect run.stdout == run_command("e.json visible-a.csv log.csv visible-b.csv {option}").stdout
+    }
+  })
+}
