@@ -130,6 +130,8 @@ from `ends` on toward all but the last.
   `launch`. A blank download is a `download` row even if it does nothing, and anyone's launch will do.
 - Each experiment that has early blank downloads gets one warning. It counts rows, and not customers,
   and goes by the first assignment in that experiment, even if that's from `ends` on.
+- Each file that has a cell of several lines gets one warning, in the order given. The header counts
+  as a row, and so does a row for an unknown experiment. A CR alone doesn't begin a new line.
 - Each file that has repeats gets one warning with their number, in the order given. An action row is
   a repeat if an earlier file has one with the same customer, name and instant, whatever the device
   and whether or not an experiment names it. Equal rows within one file don't make each other

@@ -168,6 +168,9 @@ These go to standard error, and change neither the output nor the exit code. The
   seconds or less, with their number. One at the assignment's instant isn't counted. Such a download
   does nothing, so a phone whose clock is slightly slow can make a clean customer look mixed. To
   avoid that, log each download's design;
+- each log that has a cell of several lines, with the number of such rows and the line where the
+  first begins. That's valid CSV, and is read as one cell, but two stray quotes make such a cell of
+  all the rows between them;
 - each log that repeats actions from the logs before it on the command line, with the same customer,
   name and instant. Rows have no ids, so the repeats are still counted. If your exports overlap, trim
   them and run it again;

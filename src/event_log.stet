@@ -36,6 +36,8 @@ pub type EventLog {
   pub readonly has_launch: Bool = false,
   // How many rows were left out, for each experiment that the experiments file doesn't have.
   pub readonly unknown_experiments: Map<Text, Int> = Map(),
+  // Where each row that has a cell of several lines begins, in the file that was added last.
+  pub readonly multiline_rows: List<Int> = [],
   // The action rows of the file that was added last, and those of the files before it.
   latest_actions: List<Entry> = [],
   earlier_actions: Set<Entry> = Set(),
@@ -84,8 +86,10 @@ pub fn EventLog.add_file(edit self, experiments: [Experiment], text: Str) {
 
   @earlier_actions.extend(@latest_actions)
   @latest_actions.clear()
+  @multiline_rows.clear()
 
   var reader = csv.named_reader(text, ',') catch e { fail invalid_csv(e) }
+  if is_multiline(reader.names) { @multiline_rows.push(reader.line) }
   reader.rename_columns(name => name.trim().lower_ascii()) catch e { fail invalid_csv(e) }
   if columns.first_where(column => not reader.names.has(column)) is some(missing) {
     fail InvalidLog { line: reader.line, reason: "there's no column named \"{missing}\"" }
@@ -100,6 +104,7 @@ pub fn EventLog.add_file(edit self, experiments: [Experiment], text: Str) {
       @earlier_actions.has(entry) == actions_of(old @entries).has(entry)
     }
 
+    if is_multiline(reader.row) { @multiline_rows.push(reader.line) }
     row = reader.decode<Row>(csv.RecordOptions { trim_cells: true }) catch e {
       fail InvalidLog { line: e.line, reason: "{e.message}" }
     }
@@ -138,6 +143,8 @@ pub fn EventLog.into_customers(take self) -> List<Customer> {
   customers.sort_by(customer => customer.id[..])
   customers
 }
+
+fn is_multiline(cells: [Text]) -> Bool { cells.any(cell => cell.has('\n')) }
 
 fn invalid_csv(error: csv.ParseError) -> InvalidLog {
   InvalidLog { line: error.line, reason: "{error.kind.message()}" }

@@ -157,3 +157,16 @@ test "each row that any earlier file has is a repeat, but equal rows in one file
   expect repeats([sent.repeat(3), sent]) == [0, 1]
   expect repeats(["", sent.repeat(2), "", sent.repeat(3), sent]) == [0, 0, 0, 3, 1]
 }
+
+fn multiline_rows(file: Str) -> List<Int> { read_files([file]).multiline_rows }
+
+test "a row with cells of several lines is found once, at the line where it begins" {
+  two_cells = "1970-01-01T00:00:01Z,\"a\nb\",\"c\r\n\r\nd\",launch,,\n"
+  unknown = "1970-01-01T00:00:01Z,ann,,assign,logo,\"red\n\"\n"
+  expect multiline_rows("{header}\n{two_cells}{sent}{unknown}") == [3, 8]
+  expect multiline_rows("\n\"time\n\"{header.trim_prefix("time")}{sent}") == [2]
+}
+
+test "blank lines, quotes and a CR alone don't make a cell of several lines" {
+  expect multiline_rows("\n{header}\n\r\n{sent.replace("phone", "\"a,\"\"b\rc\"")}\n\n") == []
+}

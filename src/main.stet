@@ -71,7 +71,7 @@ fn read_listed(files: [cli.File]) -> Set<Text> {
 }
 
 fn read_customers(described: [Experiment], files: [cli.File]) -> List<Customer> {
-  var log = EventLog.new(), repeats = List<Int>()
+  var log = EventLog.new(), repeats = List<Int>(), multiline_rows = List<List<Int>>()
   for file in files {
     text = read_text(file)
     log.add_file(described, text) catch e {
@@ -79,12 +79,14 @@ fn read_customers(described: [Experiment], files: [cli.File]) -> List<Customer> 
     }
 
     repeats.push(log.repeats())
+    multiline_rows.push(log.multiline_rows)
   }
 
   warn_of_misspellings(described, log)
   for experiment in described { warn_of_missing_exports(experiment, log) }
   customers = log.into_customers()
   warn_of_slow_clocks(described, customers)
+  for index, file in files { warn_of_stray_quotes(file, multiline_rows[index]) }
   warn_of_overlaps(files, repeats)
   customers
 }
@@ -141,6 +143,17 @@ fn warn_of_slow_clocks(described: [Experiment], customers: [Customer]) {
         + "A slow clock may have lost a setting, so log each download's design",
     )
   }
+}
+
+// Two stray quotes make one valid cell of all the rows between them.
+fn warn_of_stray_quotes(file: cli.File, multiline_rows: [Int]) {
+  line = multiline_rows.first() else return
+  rows = multiline_rows.size.with_noun("row")
+  _ = tell(
+    0,
+    "{file.text()}:{line}: a stray quote may be hiding rows. "
+      + "The log has {rows} with a cell of several lines, starting here",
+  )
 }
 
 // Rows have no ids, so an action that's in two exports can't be told from one that was taken twice.
