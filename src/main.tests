@@ -1591,3 +1591,11 @@ test "each log warns of exactly the rows whose quotes could hide others" (
     }
   })
 }
+
+test "an experiments file with more than one byte order mark is refused" with scenarios {
+  with_tool(() => {
+    write_file("x.json", "\u{feff}".repeat(each(2, 3)) + example_experiments.utf8_lossy())
+    expect run_command("x.json log.csv")
+      == refused(1, "x.json: must be JSON, but starts with a byte order mark (U+FEFF)")
+  })
+}
