@@ -60,6 +60,9 @@ pub data InvalidExperiments { reason: Text }
 
 // Unknown fields are refused, since a misspelled "ends" would quietly change the results.
 pub fn parse(text: Str) -> List<Experiment> {
+  // Whatever the file holds, it's either read or refused.
+  claim never panics
+
   body = text.trim_prefix("\u{feff}")
   experiments = json.decode_strict<List<Experiment>>(body) catch e {
     fail InvalidExperiments { reason: "{e}" }

@@ -1599,3 +1599,44 @@ test "an experiments file with more than one byte order mark is refused" with sc
       == refused(1, "x.json: must be JSON, but starts with a byte order mark (U+FEFF)")
   })
 }
+
+// What an editor or a script might leave around a file.
+table Litter | characters: Str {
+  mark       | "\u{feff}"
+  space      | " "
+  line_break | "\r\n"
+  null_byte  | "\u{0}"
+}
+
+// The claim on `experiments.parse` covers reading the file. This goes on to use it.
+test "an experiments file is either used or refused with a message" (
+  before: List<Litter>,
+  after: Litter?,
+  ends: Moment?,
+  design: Text,
+  terms: Terms,
+) with scenarios {
+  experiment = Experiment {
+    ..example(),
+    takes_effect: terms.rule,
+    without_setting: terms.fallback,
+    ends,
+  }
+
+  text = before.first_items(3).map(each => each.characters).join("")
+    + json.encode([experiment]).replace(`"classic"`, json.encode("old{design}"))
+    + (after?.characters else "")
+  with_tool(() => {
+    write_file("x.json", text)
+    write_file("x.csv", example_events.replace("classic", "guided"))
+    for option in ["", "--json", "--compare --within 365", "--customer ann"] {
+      run = run_command("x.json x.csv {option}")
+      if run.exit_code == 0 {
+        expect run.stdout.contains("transfer-form")
+      } else {
+        expect run.exit_code == 1 and run.stdout == ""
+        expect run.stderr.starts_with("exposure: x.json: ")
+      }
+    }
+  })
+}
