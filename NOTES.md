@@ -34,6 +34,7 @@
     share a device with a listed account.
 19. A list is either refused, or leaves out exactly the accounts on its lines.
 20. A warning about a damaged log appears exactly when its rule says, whatever the kind of output.
+21. An experiments file is either used or refused with a message, and never crashes the program.
 
 ## Other rules
 
@@ -115,6 +116,7 @@
   look the same. A log that's given twice doubles its views and actions.
 - Names and ids are case-sensitive. Spaces and tabs around a cell, and extra columns, are ignored.
   But a space outside a cell's quotes is refused, and so are two columns with one name.
+- The experiments file may begin with one byte order mark. A second is refused.
 - One invalid row stops the run, with its file and line, and no report is printed.
 - Customers are listed in the byte order of their ids, and times are printed in UTC.
 

@@ -63,12 +63,8 @@ pub fn parse(text: Str) -> List<Experiment> {
   // Whatever the file holds, it's either read or refused.
   claim never panics
 
-  body = text.trim_prefix("\u{feff}")
-  experiments = json.decode_strict<List<Experiment>>(body) catch e {
-    fail InvalidExperiments { reason: "{e}" }
-  }
-
-  if written_ends(body).first_where(end => is_in_leap_second(end)) is some(end) {
+  experiments = json.decode_strict<List<Experiment>>(text) catch e { fail invalid_json(e) }
+  if written_ends(text).first_where(end => is_in_leap_second(end)) is some(end) {
     fail InvalidExperiments {
       reason: "the end \"{end}\" is in a leap second, which isn't supported",
     }
@@ -93,7 +89,11 @@ pub fn parse(text: Str) -> List<Experiment> {
 data WrittenEnd is Json { ends: Text? = none }
 
 // The experiments' ends as they're written, since a Moment doesn't show that it was a leap second.
-fn written_ends(body: Str) -> List<Text> {
-  written = json.try_decode<List<WrittenEnd>>(body) else panic("the experiments were just read")
+fn written_ends(text: Str) -> List<Text> {
+  written = json.decode<List<WrittenEnd>>(text) catch e { fail invalid_json(e) }
   written.filter_map(each => each.ends)
+}
+
+fn invalid_json(error: json.Error) -> InvalidExperiments {
+  InvalidExperiments { reason: "{error}" }
 }
