@@ -49,6 +49,17 @@ pub type EventLog {
   claim every name: Text {
     @taken_actions.has(name) == @entries.any(entry => entry.event.what == :action(name))
   }
+  // The same goes for an experiment's assignments and downloads, and for launches.
+  claim every name: Text {
+    @assigned_experiments.has(name)
+      == @entries.any(entry => entry.event.what is :assign(experiment, _) and experiment == name)
+  }
+  claim every name: Text {
+    @downloaded_experiments.has(name) == @entries.any(
+      entry => entry.event.what is :download(_, experiment, _) and experiment == name
+    )
+  }
+  claim @has_launch == @entries.any(entry => entry.event.what is :launch(_))
   // Every action that's been read is kept for finding repeats, and nothing else is.
   claim every entry: Entry {
     (@earlier_actions.has(entry) or @latest_actions.has(entry)) == actions_of(@entries).has(entry)
@@ -68,6 +79,10 @@ pub spec fn EventLog.rows_accounted_for(self) -> Int {
 // The rows of a CSV file, below its header.
 pub spec fn row_count(text: [u8]) -> Int { csv.table_of(csv.without_bom(text, true), ',').size - 1 }
 
+spec fn rows_with_breaks(text: [u8]) -> Int {
+  csv.table_of(text, ',').count(row => row.any(cell => cell.has('\n')))
+}
+
 pub fn EventLog.add_file(edit self, experiments: [Experiment], text: Str) {
   // A later file adds to the earlier ones, and takes nothing away.
   claim (old @entries).is_prefix_of(@entries)
@@ -84,6 +99,11 @@ pub fn EventLog.add_file(edit self, experiments: [Experiment], text: Str) {
       == actions_of(@entries[(old @entries).size..]).count(action => (old @entries).has(action))
   }
 
+  // Each row that has a line break in a cell is noted once, and the header is a row too.
+  claim if succeeds {
+    @multiline_rows.size == rows_with_breaks(csv.without_bom(text, true))
+  }
+
   @earlier_actions.extend(@latest_actions)
   @latest_actions.clear()
   @multiline_rows.clear()
@@ -98,6 +118,8 @@ pub fn EventLog.add_file(edit self, experiments: [Experiment], text: Str) {
   while reader.next() catch e { fail invalid_csv(e) } {
     invariant @rows_accounted_for() + csv.table_of(reader.remaining(), ',').size
       == (old self).rows_accounted_for() + row_count(text)
+    invariant @multiline_rows.size + rows_with_breaks(reader.remaining())
+      == rows_with_breaks(csv.without_bom(text, true))
     invariant (old @entries).is_prefix_of(@entries)
     invariant @latest_actions == actions_of(@entries[(old @entries).size..])
     invariant every entry: Entry {

@@ -7,8 +7,26 @@ pub data InvalidList { line: Int, reason: Text }
 
 // Reads a list with one id on each line. `lines` drops a byte order mark and Windows line endings.
 pub fn parse(text: Str) -> Set<Text> {
+  // An accepted list gives the id on each of its lines, and no other.
+  claim if succeeds {
+    every id: Text {
+      result.has(id) == (id != "" and text.lines().any(line => line.trim_chars(padding) == id))
+    }
+  }
+
+  // It's refused just when an id shows damage.
+  claim fails == text.lines().any(line => is_damaged(line.trim_chars(padding)))
+
   var ids = Set<Text>()
-  for index, line in text.lines() {
+  lines = text.lines()
+  for index, line in lines {
+    invariant every other: Text {
+      ids.has(other)
+        == (other != "" and lines[..index].any(each => each.trim_chars(padding) == other))
+    }
+
+    invariant not lines[..index].any(each => is_damaged(each.trim_chars(padding)))
+
     id = line.trim_chars(padding)
     for character in id.chars {
       if sign_of_damage(character) is some(sign) {
@@ -20,6 +38,10 @@ pub fn parse(text: Str) -> Set<Text> {
   }
 
   ids
+}
+
+spec fn is_damaged(id: Str) -> Bool {
+  id.char_list().any(character => sign_of_damage(character) is not none)
 }
 
 // These come from a list that was saved in another form, or from a file that isn't a list. The id
