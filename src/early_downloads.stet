@@ -69,12 +69,14 @@ fn add_early_downloads(edit counts: Map<Text, Int>, customer: Customer) {
 }
 
 // When the customer was first assigned, in each experiment.
-fn first_assignments(events: [Event]) -> Map<Text, Moment> {
+fn first_assignments(events: [Event]) -> Map<Str, Moment> {
+  from events
+
   claim every experiment: Text {
     result.get(experiment) == events.first_where(event => assigns(experiment, event))?.time
   }
 
-  var times = Map<Text, Moment>()
+  var times = Map<Str, Moment>()
   for event in events {
     if event.what is :assign(experiment, _) and not times.has(experiment) {
       times[experiment] = event.time
