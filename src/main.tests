@@ -1640,3 +1640,27 @@ test "an experiments file is either used or refused with a message" (
     }
   })
 }
+
+test "the warnings about damage come in order, and a refused run gives none" with scenarios {
+  with_tool(() => {
+    write_file(
+      "x.csv",
+      header + """
+        2027-01-04T07:59:00Z,ann,"old
+        phone",download,transfer-form,
+        2027-01-04T08:00:00Z,ann,,assign,transfer-form,guided
+        2027-01-04T09:00:00Z,ann,,action,transfer_sent,
+        """,
+    )
+    expect run_command("e.json x.csv x.csv").stderr
+      == "exposure: the logs have no view of \"transfer\", a screen of \"transfer-form\"\n"
+        + missing_export("launch")
+        + slow_clocks("2 blank downloads")
+        + stray_quote("x.csv:2", "1 row").repeat(2)
+        + "exposure: x.csv repeats 1 action from earlier files, and each repeat is counted\n"
+
+    write_file("bad.csv", "")
+    expect run_command("e.json x.csv bad.csv")
+      == refused(1, `bad.csv:1: there's no column named "time"`)
+  })
+}

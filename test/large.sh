@@ -68,3 +68,27 @@ grep -q '^exposure: left out 12,500 listed accounts that saw both designs of ' w
 "$PROGRAM" experiments.json events.csv --exclude staff --compare 2> warnings | tr -s ' ' > squeezed
 grep -q '^assigned 1 1 100.0% 50,000 50,000 100.0% ' squeezed
 grep -qx 'held_back 0 12,500' squeezed
+
+# One bad id at the end of that list is found.
+echo 'c50000,' >> staff
+code=0
+"$PROGRAM" experiments.json events.csv --exclude staff > report 2> warnings || code=$?
+[ "$code" = 1 ]
+[ ! -s report ]
+[ "$(cat warnings)" = 'exposure: staff:1000001: the id contains a comma' ]
+
+# A million damaged events: no launches, every download a second early, and each with a cell of two
+# lines. Half of them are one customer's.
+awk 'BEGIN {
+  print "time,customer,device,event,name,design,note"
+  for (n = 0; n < 500000; n++) {
+    id = n % 2 ? "busy" : "c" n
+    printf "2027-01-04T09:00:00Z,%s,,assign,transfer-form,guided,\n", id
+    printf "2027-01-04T08:59:59Z,%s,phone,download,transfer-form,,\"cut\noff\"\n", id
+  }
+}' > damaged.csv
+"$PROGRAM" experiments.json damaged.csv 2> warnings | tr -s ' ' > squeezed
+grep -qx 'Total 250,001 0 0 250,001' squeezed
+grep -q '^exposure: the logs have no launch row for "transfer-form", ' warnings
+grep -q '^exposure: "transfer-form" has 500,000 blank downloads ' warnings
+grep -q '^exposure: damaged.csv:3: .* 500,000 rows with a cell of several lines' warnings
