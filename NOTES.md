@@ -1,10 +1,9 @@
 # Notes
 
 ## Open questions about the spec
-- **What should happen to a listed account that saw both designs?** The ticket for `--exclude` leaves
-  it out of the lists and the JSON, but SPEC.md says that someone who saw both is never quietly
-  dropped. So it's left out, and a warning names it. Testers often see both, so the warning may be
-  long. If being on the list is notice enough, the warning can go, and rule 4 needs an exception.
+- **Should a list be refused for other invisible characters?** "A no-break space" is taken to mean
+  U+00A0. An id with a narrow no-break space (U+202F) or a zero-width space (U+200B) is accepted, and
+  like a misspelled one it matches nobody. Refusing it would also stop such an id from being listed.
 
 ## Rules that must always hold
 1. Downloading a setting never counts as seeing it.
@@ -92,9 +91,8 @@
 ### Leaving out accounts
 - A line of a list ends only at LF or CR LF. Any other CR is a control character, even at the end of
   the file, and so is a tab inside an id.
-- The control characters are U+0000 to U+001F and U+007F to U+009F, and the no-break space is U+00A0.
-  Other invisible characters, such as U+202F and U+200B, are part of the id.
-- If an id has several such characters, the refusal names the first.
+- The control characters are U+0000 to U+001F and U+007F to U+009F.
+- If an id has several characters that aren't allowed, the refusal names the first.
 - If `--exclude` is given more than once, the accounts in all of its files are left out.
 - The lists are read after the experiments file and before the logs, also with `--customer`. So one
   that can't be read exits with 2, and a malformed one is refused, even if a log is invalid too.

@@ -157,7 +157,9 @@ may be given the wrong design.
 [NOTES.md](NOTES.md) says how ties and other unclear cases are decided.
 
 ## Warnings
-These go to standard error, and change neither the output nor the exit code. There's one for:
+These go to standard error, and change neither the output nor the exit code. Those about the logs
+come with every kind of output, `--customer` included, and go by all of the rows, even listed
+accounts' and those from `ends` on. There's one for:
 
 - each experiment that the logs have but the experiments file doesn't, whose rows are left out;
 - each of an experiment's screens that nobody viewed, and each of its actions that nobody took,
@@ -175,6 +177,9 @@ These go to standard error, and change neither the output nor the exit code. The
   name and instant. Rows have no ids, so the repeats are still counted. If your exports overlap, trim
   them and run it again;
 - each experiment in which accounts that `--exclude` left out saw both designs. It names them all.
+
+Some damage still goes unnoticed: a misspelled id in a list, an export that's only partly missing,
+and a phone's clock that's more than a minute slow.
 
 ## Why a customer crossed over
 A crossover is a view of a different design from the one last seen, or a first view of the design
@@ -196,6 +201,10 @@ The rules below are proved for any run that finishes. They cover how the results
 not how they're printed. In them, "saw" means a view that counts, as the top of this page describes,
 and an experiment has only the events from before its `ends`.
 
+**Reading the experiments file**
+- Reading it never panics, whatever it holds: it's either accepted or refused. That an accepted one
+  can then be used without a crash is only tested.
+
 **Reading the logs**
 - Each row of an accepted file becomes one event, except that an assignment or a download for an
   unknown experiment is counted as left out. A later file never removes an earlier one's events.
@@ -204,6 +213,12 @@ and an experiment has only the events from before its `ends`.
 - The warning that nobody took an action goes by an exact list of the actions in the logs.
 - The warning about repeats goes by an exact count of the file's action rows that have the same
   customer, name and instant as one in an earlier file. Those rows still become events.
+- The warnings about missing exports go by an exact record of which experiments have an assignment
+  or a download, and of whether anyone has a launch.
+- The warning about slow clocks goes by an exact count of the experiment's blank downloads that came
+  before their customer's first assignment by 60 seconds or less.
+- The warning about stray quotes goes by an exact count of the file's rows that have a cell of several
+  lines. The line that it gives is only tested.
 
 **What a customer saw**
 - Exactly the views that count are found, each with the design that the experiment's rules say it
@@ -243,14 +258,18 @@ and an experiment has only the events from before its `ends`.
 - The causes add up to each design's mixed customers, each counted by their first crossover.
 
 **Leaving out accounts**
+- An accepted list gives exactly the ids on its lines, and a list is refused just when an id has a
+  character that isn't allowed. Which characters those are, which are trimmed, and the line that a
+  refusal gives are only tested.
 - Once an id has been read from a list, that account is left out of the results that the report, the
-  comparisons and the JSON are made from. Reading the lists is only tested.
+  comparisons and the JSON are made from.
 - Everyone else keeps the group, periods, crossovers and actions that they'd have with no list,
   whoever shares their devices.
 - Anyone who saw both designs is either in the results or among the names for the warning.
 
 **Only tested**
-- Reading the options, the experiments file and a row's cells, and which files are refused.
+- What's read from the options, the experiments file and a row's cells, and which experiments files
+  and logs are refused.
 - That the command uses every log, list and experiment that it's given, and the limit from
   `--within`, and that `--customer` ignores the lists.
 - That events of one kind at one instant stay in the order that they were read.
@@ -264,5 +283,6 @@ and an experiment has only the events from before its `ends`.
 
 On random logs in several files, the tests compare the report, the comparison, each customer's
 timeline and the JSON with a slow, separate model. They check `--exclude` against filtering those
-logs by hand, and run a million events through the built program. Nothing proves that a run can't
-crash: indexes and sums that aren't proved safe are checked as it runs.
+logs by hand, try randomly damaged lists, logs and experiments files, and run a million events
+through the built program. Nothing proves that a whole run can't crash: indexes and sums that aren't
+proved safe are checked as it runs.
