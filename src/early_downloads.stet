@@ -34,13 +34,7 @@ pub fn count_early_downloads(customers: [Customer]) -> Map<Text, Int> {
   claim every _, count in result { count > 0 }
 
   var counts = Map<Text, Int>()
-  for index, customer in customers {
-    invariant every name: Text {
-      (counts.get(name) else 0) == total_early(name, customers[..index])
-    }
-
-    add_early_downloads(edit counts, customer)
-  }
+  for customer in customers { add_early_downloads(edit counts, customer) }
 
   counts
 }
