@@ -94,7 +94,7 @@ end of the logs cut their time short, so rates run low until everyone has had th
 Accounts that were told to try the trial can make it look like a winner. `--exclude FILE` leaves them
 out of every experiment: the report's totals, `Assigned` included, its tables and lists, the
 comparisons and the JSON. Everyone else's results stay the same, even if they share a device with a
-listed account.
+listed account. A saved report or JSON file doesn't say that a list was used, so keep the list with it.
 
 The file is UTF-8, with one id on each line and no header:
 
