@@ -2,27 +2,16 @@
 import json
 import time
 import server/scenarios { CommandResult, run_command, start_command, write_file }
-import ./experiments { Fallback, Rule }
+import ./command {
+  example, example_events, example_experiments, example_lines, example_log_without, example_report,
+  printed, refused, with_tool, write_experiments, write_sample,
+}
 import ./model { Row, Sample, Terms }
 import ./model_text { expected_report, expected_timeline }
 import ./model_warnings { early_downloads_in, missing_events }
 import ./samples { header, second }
 
-const example_experiments: [u8] = embed "../example/experiments.json"
-const example_events: [u8] = embed "../example/events.csv"
-const example_report: [u8] = embed "../example/report.txt"
 const example_comparison: [u8] = embed "../example/comparison.txt"
-
-fn with_tool(scene: fn()) {
-  files = [("e.json", example_experiments), ("log.csv", example_events)]
-  scenarios.run(main, autostart: false, files: files, scene)
-}
-
-fn printed(text: [u8]) -> CommandResult { CommandResult { stdout: text.utf8_lossy() } }
-
-fn refused(exit_code: u8, message: Str) -> CommandResult {
-  CommandResult { exit_code, stderr: "exposure: {message}\n" }
-}
 
 test "the example's report" with scenarios {
   with_tool(() => {
@@ -30,28 +19,18 @@ test "the example's report" with scenarios {
   })
 }
 
-test "the rows can be in any order, and in several files" with scenarios {
-  with_tool(() => {
-    rows = example_events.utf8_lossy().lines()[1..].map(row => "{row}\n").reversed()
-    write_file("views.csv", header + rows.filter(row => row.contains(",view,")).join(""))
-    write_file("rest.csv", header + rows.filter(row => not row.contains(",view,")).join(""))
-    expect run_command("e.json views.csv rest.csv") == printed(example_report)
-  })
+fn backwards(log: Str) -> Text {
+  header + log.lines()[1..].reversed().map(row => "{row}\n").join("")
 }
 
-// Writes the sample's logs and two experiments, and returns the command that reads them.
-fn write_sample(sample: Sample) -> Text {
-  // The logo comes first, and has the same screens, so it mustn't use up the form's events.
-  logo = Experiment { ..sample.experiment(), name: "logo" }
-  write_file("two.json", json.encode([logo, sample.experiment()]))
-  write_file("empty.csv", header)
-  var command = "two.json empty.csv"
-  for n, file in sample.files() {
-    write_file("{n}.csv", file)
-    command += " {n}.csv"
-  }
-
-  command
+test "the rows can be in any order, and in several files" with scenarios {
+  with_tool(() => {
+    write_file("views.csv", backwards(example_log_without([
+      "assign", "download", "launch", "action",
+    ])))
+    write_file("rest.csv", backwards(example_log_without(["view"])))
+    expect run_command("e.json views.csv rest.csv") == printed(example_report)
+  })
 }
 
 test "the command prints what a slow model does, for each of two experiments" (
@@ -101,10 +80,17 @@ test "someone who saw both designs with no assignment is listed, outside the tot
 
 test "each experiment has its own section, even if nobody is in it" with scenarios {
   with_tool(() => {
-    logo = `[{"name": "logo", "control": "red", "trial": "blue", "takes_effect": "immediately",`
-      + `"screens": ["transfer"], "actions": ["transfer_sent"], "ends": "2027-02-01T00:00:00Z"},`
-    write_file("two.json", logo + example_experiments.utf8_lossy().trim_prefix("["))
-    output = run_command("two.json log.csv").stdout
+    logo = Experiment {
+      ..example(),
+      name: "logo",
+      control: "red",
+      trial: "blue",
+      takes_effect: :immediately,
+      ends: time.parse("2027-02-01T00:00:00Z"),
+    }
+
+    write_experiments([logo, example()])
+    output = run_command("x.json log.csv").stdout
     expect output.starts_with("== logo: red (control) or blue (trial)\n")
     expect output.contains("Events from 2027-02-01T00:00:00Z on are left out.\n")
     expect output.contains("Total              0      0      0          0\n")
@@ -124,8 +110,8 @@ test "rows for an unknown experiment are left out with a warning" with scenarios
 
 test "a screen that nobody viewed gets a warning" with scenarios {
   with_tool(() => {
-    write_file("typo.json", example_experiments.replace(`["transfer"]`, `["transfer", "reveiw"]`))
-    expect run_command("typo.json log.csv") == CommandResult {
+    write_experiments([Experiment { ..example(), screens: ["transfer", "reveiw"] }])
+    expect run_command("x.json log.csv") == CommandResult {
       ..printed(example_report),
       stderr: "exposure: the logs have no view of \"reveiw\", a screen of \"transfer-form\"\n",
     }
@@ -159,7 +145,7 @@ test "odd names are made safe wherever they're printed" with scenarios {
       actions: [odd],
     }
 
-    write_file("odd.json", json.encode([experiment]))
+    write_experiments([experiment])
     name = "\"{odd}\""
     rows = [
       ",action,{name},",
@@ -175,11 +161,11 @@ test "odd names are made safe wherever they're printed" with scenarios {
     for n, row in rows { log += "{second(n)},{name},{row}\n" }
     write_file("odd.csv", log + log.trim_prefix(header).replace("Z,{name}", "Z,ann"))
 
-    output = run_command("odd.json odd.csv {each("", "--customer ann")}").stdout
+    output = run_command("x.json odd.csv {each("", "--customer ann")}").stdout
     expect output.contains("ann: originally new\u{fffd}\u{fffd}\u{fffd}x, mixed, saw both designs")
     expect not output.contains("\u{1b}")
 
-    compared = run_command("odd.json odd.csv --compare").stdout
+    compared = run_command("x.json odd.csv --compare").stdout
     expect compared.contains("Customers who took \u{fffd}\u{fffd}\u{fffd}x\n")
     expect compared.contains("First crossover") and not compared.contains("\u{1b}")
   })
@@ -224,16 +210,9 @@ test "a reader that goes away ends the tool with 141" with scenarios {
   })
 }
 
-fn example() -> Experiment { experiments.parse(example_experiments.utf8_lossy())[0] }
-
-// Writes the example's experiment to x.json, with other terms.
-fn write_experiment(takes_effect: Rule, without_setting: Fallback = :control) {
-  write_file("x.json", json.encode([Experiment { ..example(), takes_effect, without_setting }]))
-}
-
 test "a control that's viewed before the assignment exposes nobody" with scenarios {
   with_tool(() => {
-    write_experiment(:immediately)
+    write_experiments([Experiment { ..example(), takes_effect: :immediately }])
     write_file(
       "x.csv",
       header + """
@@ -289,7 +268,7 @@ test "a control that's viewed before the assignment exposes nobody" with scenari
 
 test "a view that doesn't count can hold back the trial" with scenarios {
   with_tool(() => {
-    write_experiment(:until_first_view)
+    write_experiments([Experiment { ..example(), takes_effect: :until_first_view }])
     write_file(
       "x.csv",
       header + """
@@ -320,7 +299,7 @@ test "a view that doesn't count can hold back the trial" with scenarios {
 
 test "the control counts after the trial is seen, with no assignment" with scenarios {
   with_tool(() => {
-    write_experiment(:immediately)
+    write_experiments([Experiment { ..example(), takes_effect: :immediately }])
     write_file(
       "x.csv",
       header + """
@@ -352,7 +331,9 @@ test "the control counts after the trial is seen, with no assignment" with scena
 
 test "under `neither`, a downloaded control counts before the assignment" with scenarios {
   with_tool(() => {
-    write_experiment(:immediately, :neither)
+    write_experiments([
+      Experiment { ..example(), takes_effect: :immediately, without_setting: :neither },
+    ])
     write_file(
       "x.csv",
       header + """
@@ -387,7 +368,7 @@ test "under `neither`, a downloaded control counts before the assignment" with s
 
 test "a view of a downloaded control at the instant of the assignment counts" with scenarios {
   with_tool(() => {
-    write_experiment(:next_launch)
+    write_experiments([Experiment { ..example(), takes_effect: :next_launch }])
     write_file(
       "x.csv",
       header + """
@@ -421,7 +402,7 @@ test "a view of a downloaded control at the instant of the assignment counts" wi
 test "an action that nobody took gets a warning" with scenarios {
   with_tool(() => {
     typo = Experiment { ..example(), takes_effect: :immediately, actions: ["transfer-sent"] }
-    write_file("x.json", json.encode([typo]))
+    write_experiments([typo])
     write_file(
       "x.csv",
       header + """
@@ -471,7 +452,7 @@ test "each experiment warns once of an action, after the warnings about screens"
   with_tool(() => {
     form = Experiment { ..example(), actions: ["transfer", "transfer_sent", "transfer", "undo"] }
     logo = Experiment { ..example(), name: "logo", screens: ["home"], actions: ["undo"] }
-    write_file("x.json", json.encode([form, logo]))
+    write_experiments([form, logo])
     run = run_command("x.json log.csv {each("", "--json", "--customer ann", "--compare")}")
     expect run.exit_code == 0
     expect run.stderr.lines() == [
@@ -487,9 +468,7 @@ test "each experiment warns once of an action, after the warnings about screens"
 
 test "an action gets no warning if an outsider took it, even after the end" with scenarios {
   with_tool(() => {
-    write_file("x.json", json.encode([
-      Experiment { ..example(), actions: ["undo"], ends: second(1) },
-    ]))
+    write_experiments([Experiment { ..example(), actions: ["undo"], ends: second(1) }])
     write_file("more.csv", "{header}{second(2)},zed,,action,undo,\n")
     run = run_command("x.json {each("log.csv more.csv", "more.csv log.csv")}")
     expect run.exit_code == 0 and run.stderr == ""
@@ -498,7 +477,7 @@ test "an action gets no warning if an outsider took it, even after the end" with
 
 test "an action that's in two logs counts twice, with a warning" with scenarios {
   with_tool(() => {
-    write_experiment(:immediately)
+    write_experiments([Experiment { ..example(), takes_effect: :immediately }])
     write_file(
       "monday.csv",
       header + """
@@ -544,7 +523,7 @@ test "repeats are the last warnings, and change no result" with scenarios {
       actions: ["transfer_sent", "undo"],
     }
 
-    write_file("x.json", json.encode([typos]))
+    write_experiments([typos])
     sent = "2027-01-04T12:02:00Z,ann,,action,transfer_sent,\n"
     unknown = "2027-01-04T08:00:00Z,fay,,assign,logo,red\n"
     write_file("b.csv", header + sent.repeat(1200))
@@ -583,7 +562,7 @@ test "--compare has one table for each action, with dashes for an empty side" wi
       actions: ["transfer_sent"],
     }
 
-    write_file("x.json", json.encode([form, logo]))
+    write_experiments([form, logo])
     write_file(
       "x.csv",
       header + """
@@ -652,7 +631,7 @@ test "the example's comparison" with scenarios {
 
 test "--compare counts a customer once, and only by an action that counts" with scenarios {
   with_tool(() => {
-    write_experiment(:immediately)
+    write_experiments([Experiment { ..example(), takes_effect: :immediately }])
     write_file(
       "x.csv",
       header + """
@@ -769,9 +748,7 @@ test "--compare warns of uneven groups" with scenarios {
 test "--within counts actions for a time from each customer's start" with scenarios {
   with_tool(() => {
     ends = time.parse("2027-01-09T00:00:00Z")
-    write_file("x.json", json.encode([
-      Experiment { ..example(), takes_effect: :immediately, ends },
-    ]))
+    write_experiments([Experiment { ..example(), takes_effect: :immediately, ends }])
     write_file(
       "x.csv",
       header + """
@@ -831,7 +808,7 @@ test "--within counts actions for a time from each customer's start" with scenar
 
 test "--within can be several days, and a small gap isn't called uneven" with scenarios {
   with_tool(() => {
-    write_experiment(:immediately)
+    write_experiments([Experiment { ..example(), takes_effect: :immediately }])
     write_file(
       "x.csv",
       header
@@ -894,10 +871,7 @@ test "a listed account that saw both designs is left out, but not quietly" with 
         """,
     )
     write_file("staff.txt", "fay\nbob\nann\n")
-    others = example_events.utf8_lossy()
-      .lines()
-      .filter(row => not row.contains(",ann,") and not row.contains(",bob,"))
-    write_file("others.csv", others.join("\n"))
+    write_file("others.csv", example_log_without(["ann", "bob"]))
 
     option = each("", "--json", "--compare")
     expect run_command("e.json log.csv more.csv --exclude staff.txt {option}") == CommandResult {
@@ -927,7 +901,7 @@ fn short_form() -> Experiment { Experiment { ..example(), name: "form", actions:
 test "listed accounts are in no total, table or list, and a shared device changes nothing"
     with scenarios {
   with_tool(() => {
-    write_file("x.json", json.encode([short_form()]))
+    write_experiments([short_form()])
     write_file(
       "log.csv",
       header + """
@@ -1002,7 +976,7 @@ test "listed accounts are left out of every experiment's comparison" with scenar
       actions: ["sent"],
     }
 
-    write_file("x.json", json.encode([short_form(), logo]))
+    write_experiments([short_form(), logo])
     write_file(
       "a.csv",
       header + """
@@ -1072,7 +1046,7 @@ test "listed accounts are left out of every experiment's comparison" with scenar
 
 test "a listed id has to match whole, and in the same case" with scenarios {
   with_tool(() => {
-    write_file("x.json", json.encode([short_form()]))
+    write_experiments([short_form()])
     write_file(
       "log.csv",
       header + """
@@ -1110,11 +1084,7 @@ test "a listed id has to match whole, and in the same case" with scenarios {
 }
 
 // Ann is clean under the control, and qa1 under the trial.
-fn write_ann_and_tester() {
-  write_file("x.json", json.encode([short_form()]))
-  write_file(
-    "log.csv",
-    header + """
+const ann_and_tester = """
       2027-01-04T08:00:00Z,ann,,assign,form,classic
       2027-01-04T11:00:00Z,ann,phone,view,transfer,
       2027-01-04T12:00:00Z,ann,phone,action,sent,
@@ -1123,13 +1093,12 @@ fn write_ann_and_tester() {
       2027-01-04T10:00:00Z,qa1,phone,launch,,
       2027-01-04T11:00:00Z,qa1,phone,view,transfer,
       2027-01-04T12:00:00Z,qa1,phone,action,sent,
-      """,
-  )
-}
+      """
 
 test "an empty list excludes nobody" with scenarios {
   with_tool(() => {
-    write_ann_and_tester()
+    write_experiments([short_form()])
+    write_file("log.csv", header + ann_and_tester)
     write_file("staff.txt", "")
     output = """
       == form: classic (control) or guided (trial)
@@ -1148,7 +1117,8 @@ test "an empty list excludes nobody" with scenarios {
 
 test "everyone can be listed" with scenarios {
   with_tool(() => {
-    write_ann_and_tester()
+    write_experiments([short_form()])
+    write_file("log.csv", header + ann_and_tester)
     write_file("staff.txt", "ann\nqa1\n")
     output = `{"experiment":"form","totals":[{"design":"classic","assigned":0,"clean":0,"mixed":0,`
       + `"unexposed":0},{"design":"guided","assigned":0,"clean":0,"mixed":0,"unexposed":0}],`
@@ -1160,7 +1130,8 @@ test "everyone can be listed" with scenarios {
 
 test "--customer shows a listed account" with scenarios {
   with_tool(() => {
-    write_ann_and_tester()
+    write_experiments([short_form()])
+    write_file("log.csv", header + ann_and_tester)
     write_file("staff.txt", "qa1\n")
     output = """
       == form: classic (control) or guided (trial)
@@ -1180,7 +1151,7 @@ test "--customer shows a listed account" with scenarios {
 
 test "a listed account's invalid row stops the run" with scenarios {
   with_tool(() => {
-    write_file("x.json", json.encode([short_form()]))
+    write_experiments([short_form()])
     write_file(
       "log.csv",
       header + """
@@ -1200,7 +1171,7 @@ test "a listed account's invalid row stops the run" with scenarios {
 
 test "a list that can't be read as UTF-8 exits with 2" with scenarios {
   with_tool(() => {
-    write_file("x.json", json.encode([short_form()]))
+    write_experiments([short_form()])
     write_file(
       "log.csv",
       header + """
@@ -1221,7 +1192,7 @@ test "a list that can't be read as UTF-8 exits with 2" with scenarios {
 test "the warnings about the logs go by listed accounts' rows too" with scenarios {
   with_tool(() => {
     wider = Experiment { ..example(), screens: ["transfer", "home"], actions: ["undo"] }
-    write_file("x.json", json.encode([wider]))
+    write_experiments([wider])
     write_file(
       "qa.csv",
       header + """
@@ -1302,7 +1273,7 @@ test "a malformed list is refused, with the line of its first bad id" with scena
 
 test "a log that's taken for a forgotten list is refused" with scenarios {
   with_tool(() => {
-    rows = example_events.utf8_lossy().lines()
+    rows = example_lines()
     write_file("jan.csv", rows[..14].join("\n"))
     write_file("feb.csv", header + rows[14..].join("\n"))
     expect run_command("e.json --exclude jan.csv feb.csv")
@@ -1353,10 +1324,7 @@ test "however a list was saved, it's refused or leaves out exactly its accounts"
       "staff.txt",
       if is_utf16 { text.char_list().map(c => "{c}\u{0}").join("") } else { text },
     )
-    others = example_events.utf8_lossy()
-      .lines()
-      .filter(row => not lines.any(line => row.contains(",{line.account.name},")))
-    write_file("others.csv", others.join("\n"))
+    write_file("others.csv", example_log_without(lines.map(line => line.account.name)))
 
     run = run_command("e.json log.csv --exclude staff.txt")
     if run.exit_code == 0 {
@@ -1375,8 +1343,7 @@ fn missing_export(event: Str, experiment: Str = "transfer-form") -> Text {
 test "a forgotten export of launches or downloads gets a warning" with scenarios {
   with_tool(() => {
     (event, cause) = each(("launch", "held_back "), ("download", "no_setting"))
-    rows = example_events.utf8_lossy().lines().filter(row => not row.contains(",{event},"))
-    write_file("x.csv", rows.join("\n"))
+    write_file("x.csv", example_log_without([event]))
     output = """
       == transfer-form: classic (control) or guided (trial)
       A setting takes effect at the first launch after it's downloaded.
@@ -1519,7 +1486,7 @@ fn stray_quote(place: Str, rows: Str) -> Text {
 // Adds a column to the example's log, which is blank but for the notes on the given lines.
 fn log_with_notes(notes: [(Int, Str)]) -> Text {
   var log = ""
-  for index, row in example_events.utf8_lossy().lines() {
+  for index, row in example_lines() {
     note = notes.last_where(((line, _)) => line == index + 1)?.1 else ""
     log += "{row},{note}\n"
   }
@@ -1554,8 +1521,8 @@ type Reach = Int where 0 <= it <= 3
 // Writes the example's log with quoted notes, from the header down, and the rows that they leave
 // visible. Returns the warning that the log should get.
 fn write_quoted_log(name: Str, reaches: [Reach], ending: Str) -> Text {
-  rows = example_events.utf8_lossy().lines()
-  var notes = List<(Int, Str)>(), visible = List<Str>(), starts = List<Int>(), line = 1
+  rows = example_lines()
+  var notes = List<(Int, Str)>(), visible = List<Text>(), starts = List<Int>(), line = 1
   for reach in reaches {
     if line + reach > rows.size { break }
 
