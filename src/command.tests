@@ -5,7 +5,7 @@ import server/scenarios { CommandResult, write_file }
 import ./experiments { Experiment }
 import ./main
 import ./model { Sample }
-import ./samples { header }
+import ./samples { form, header }
 
 pub const example_experiments: [u8] = embed "../example/experiments.json"
 pub const example_events: [u8] = embed "../example/events.csv"
@@ -32,6 +32,18 @@ pub fn example_lines() -> List<Text> { example_events.utf8_lossy().lines().map(l
 pub fn example_log_without(cells: [Str]) -> Text {
   example_lines().filter(line => not cells.any(cell => line.contains(",{cell},"))).join("\n")
 }
+
+pub fn small_form() -> Experiment { Experiment { ..form(), screens: ["pay"], actions: ["send"] } }
+
+// Under the small form, ann is clean and there are no warnings. More rows can be added to it.
+pub const log_of_ann = """
+  time,customer,device,event,name,design
+  2027-01-04T08:00:00Z,ann,,assign,form,new
+  2027-01-04T09:00:00Z,ann,phone,download,form,
+  2027-01-04T10:00:00Z,ann,phone,view,pay,
+  2027-01-04T11:00:00Z,ann,,action,send,
+
+  """
 
 // Writes x.json.
 pub fn write_experiments(described: List<Experiment>) {

@@ -4,8 +4,8 @@ import json
 import time
 import server/scenarios { run_command, start_command, write_file }
 import ./command {
-  example, example_events, example_experiments, example_log_without, example_report, printed,
-  refused, with_tool, write_experiments, write_sample,
+  example, example_events, example_experiments, example_log_without, example_report, log_of_ann,
+  printed, refused, small_form, with_tool, write_experiments, write_sample,
 }
 import ./model { Sample, Terms }
 import ./model_text { expected_report, expected_timeline }
@@ -53,6 +53,62 @@ test "each experiment has its own section, even if nobody is in it" with scenari
   })
 }
 
+test "an action that's named twice gets two tables in the report" with scenarios {
+  with_tool(() => {
+    write_experiments([Experiment { ..small_form(), actions: ["send", "send"] }])
+    write_file(
+      "log.csv",
+      log_of_ann + """
+        2027-01-04T09:00:00Z,fay,phone,download,form,new
+        2027-01-04T10:00:00Z,fay,phone,view,pay,
+        2027-01-04T10:30:00Z,fay,tablet,view,pay,
+        2027-01-04T11:00:00Z,fay,,action,send,
+        """,
+    )
+    output = """
+      == form: old (control) or new (trial)
+      A setting takes effect as soon as it's downloaded.
+
+      Originally  Assigned  Clean  Mixed  Unexposed
+      old                0      0      0          0
+      new                1      1      0          0
+      Total              1      1      0          0
+
+      Mixed: 0 saw both designs, and 0 saw only the other one.
+      Unexposed: 0 had downloaded a setting.
+      Reassigned: 0, counted under their original design.
+
+      Actions: send
+      Originally  Group      Before assignment  Before either  Under old  Under new
+      old         clean                      0              0          0          0
+      old         mixed                      0              0          0          0
+      old         unexposed                  0              0          0          0
+      new         clean                      0              0          0          1
+      new         mixed                      0              0          0          0
+      new         unexposed                  0              0          0          0
+
+      Actions: send
+      Originally  Group      Before assignment  Before either  Under old  Under new
+      old         clean                      0              0          0          0
+      old         mixed                      0              0          0          0
+      old         unexposed                  0              0          0          0
+      new         clean                      0              0          0          1
+      new         mixed                      0              0          0          0
+      new         unexposed                  0              0          0          0
+
+      Mixed customers: 0
+
+      Acted before seeing either design: 0
+
+      Saw a design but were never assigned, so are in no total: 1
+        fay: never assigned, saw both designs
+          2027-01-04T10:30:00Z saw old: had no assignment, and tablet used its built-in design
+
+      """
+    expect run_command("x.json log.csv") == printed(output)
+  })
+}
+
 test "--customer shows one customer's periods" with scenarios {
   with_tool(() => {
     output = run_command("e.json log.csv --customer bob").stdout
@@ -63,11 +119,95 @@ test "--customer shows one customer's periods" with scenarios {
   })
 }
 
+test "the last --customer is shown, from a log that a spreadsheet saved" with scenarios {
+  with_tool(() => {
+    write_experiments([small_form()])
+    log = """
+      Event,Name,Design,Region,Device,Customer,Time
+      view,pay,,EU,tablet, bob ,2027-01-04T13:00:00Z
+      view,pay,,EU,phone, bob ,2027-01-04T12:01:00Z
+      download,form,,EU,phone, bob ,2027-01-04T12:00:00Z
+      view,pay,,EU,phone, bob ,2027-01-04T11:00:00Z
+      action,send,,EU,, bob ,2027-01-04T10:00:00.000001Z
+      view,pay,,EU,tablet, bob ,2027-01-04T11:00:00+01:00
+      view,pay,,EU,phone, bob ,2027-01-04T09:01:00.25Z
+      download,form,new,EU,phone, bob ,2027-01-04T09:00:00Z
+      assign,form,old,EU,, bob ,2027-01-04T08:00:00Z
+      action,send,,EU,, ann ,2027-01-04T11:00:00Z
+      view,pay,,EU,phone, ann ,2027-01-04T10:00:00Z
+      download,form,,EU,phone, ann ,2027-01-04T09:00:00Z
+      assign,form,new,EU,, ann ,2027-01-04T08:00:00Z
+
+      """
+    write_file("log.csv", "\u{feff}" + log.replace("\n", "\r\n"))
+    output = """
+      == form: old (control) or new (trial)
+      A setting takes effect as soon as it's downloaded.
+
+      bob: originally old, mixed, saw both designs
+        2027-01-04T08:00:00Z assigned old
+
+      Exposed to new from 2027-01-04T09:01:00.250Z to 2027-01-04T10:00:00Z
+        1 view, on phone
+        Crossover: was assigned old, but phone used its download of 2027-01-04T09:00:00Z, which didn't match the assignment then
+
+      Exposed to old from 2027-01-04T10:00:00Z to 2027-01-04T11:00:00Z
+        1 view, on tablet
+        Crossover: moved from phone, which showed new, to tablet, which used its built-in design
+        2027-01-04T10:00:00.000001Z send
+
+      Exposed to new from 2027-01-04T11:00:00Z to 2027-01-04T12:01:00Z
+        1 view, on phone
+        Crossover: was assigned old, but phone used its download of 2027-01-04T09:00:00Z, which didn't match the assignment then
+
+      Exposed to old from 2027-01-04T12:01:00Z on
+        2 views, the first on phone and the last on tablet at 2027-01-04T13:00:00Z
+        Crossover: phone caught up with the assignment, using its download of 2027-01-04T12:00:00Z
+
+      """
+    expect run_command("x.json log.csv --customer ann --customer bob") == printed(output)
+  })
+}
+
+test "--customer doesn't know someone whose only rows are for an unknown experiment"
+    with scenarios {
+  with_tool(() => {
+    write_experiments([small_form()])
+    write_file("log.csv", log_of_ann + "2027-01-04T08:00:00Z,zed,,assign,logo,red\n")
+    run = run_command("x.json log.csv --customer zed")
+    expect run.exit_code == 1 and run.stdout == ""
+    expect run.stderr.lines() == [
+      `exposure: left out 1 row for "logo", which isn't in the experiments file`,
+      `exposure: the logs have no customer "zed"`,
+    ]
+  })
+}
+
 test "--json prints a line for each experiment" with scenarios {
   with_tool(() => {
     [only] = run_command("e.json log.csv --json").stdout.lines() else panic("expected one line")
     expect json.parse(only).at("customers").item(3).at("group").text() == "unexposed"
     expect run_command("e.json log.csv --json --customer bob").exit_code == 2
+  })
+}
+
+test "--json gives an end that's past the year 9999 a sign and six digits" with scenarios {
+  with_tool(() => {
+    write_file(
+      "x.json",
+      json.encode([small_form()]).replace(`"name"`, `"ends":"9999-12-31T23:59:59-08:00","name"`),
+    )
+    write_file("log.csv", log_of_ann)
+    output = `{"experiment":"form","totals":[{"design":"old","assigned":0,"clean":0,"mixed":0,`
+      + `"unexposed":0},{"design":"new","assigned":1,"clean":1,"mixed":0,"unexposed":0}],`
+      + `"customers":[{"customer":"ann","original":"new","group":"clean","saw_both":false,`
+      + `"assignments":[{"time":"2027-01-04T08:00:00.000Z","design":"new"}],`
+      + `"periods":[{"design":"new","start":"2027-01-04T10:00:00.000Z",`
+      + `"end":"+010000-01-01T07:59:59.000Z","views":1}],"crossovers":[],`
+      + `"actions":[{"time":"2027-01-04T11:00:00.000Z","name":"send","placement":"during",`
+      + `"period":0,"design":"new"}]}]}`
+      + "\n"
+    expect run_command("x.json log.csv --json") == printed(output)
   })
 }
 
@@ -170,6 +310,25 @@ test "bad input prints no report" with scenarios {
     expect run_command("e.json x") == refused(2, `"x": no such file or folder`)
     expect run_command("e.json").exit_code == 2
     expect run_command("--help").stdout.contains("usage")
+  })
+}
+
+test "a refused row's line allows for a cell of several lines above it" with scenarios {
+  with_tool(() => {
+    write_experiments([small_form()])
+    write_file("a.csv", log_of_ann)
+    write_file(
+      "b.csv",
+      header + """
+        2016-12-31T23:59:59Z,bob,"old
+        phone",launch,,
+        2016-12-31T23:59:60Z,bob,,action,send,
+        """,
+    )
+    expect run_command("x.json a.csv b.csv") == refused(
+      1,
+      `b.csv:4: the time "2016-12-31T23:59:60Z" is in a leap second, which isn't supported`,
+    )
   })
 }
 

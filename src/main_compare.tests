@@ -1,7 +1,7 @@
 // The command with --compare and --within.
 import time
 import server/scenarios { CommandResult, run_command, write_file }
-import ./command { example, printed, with_tool, write_experiments }
+import ./command { example, log_of_ann, printed, small_form, with_tool, write_experiments }
 import ./experiments { Experiment }
 import ./samples { header }
 
@@ -326,5 +326,36 @@ test "--within can be several days, and a small gap isn't called uneven" with sc
 
       """
     expect run_command("x.json x.csv --compare --within 7") == printed(report)
+  })
+}
+
+test "the last --within is used" with scenarios {
+  with_tool(() => {
+    write_experiments([small_form()])
+    write_file(
+      "log.csv",
+      header + """
+        2027-01-04T08:00:00Z,ann,,assign,form,new
+        2027-01-04T09:00:00Z,ann,phone,download,form,
+        2027-01-04T10:00:00Z,ann,phone,view,pay,
+        2027-01-05T20:00:00Z,ann,,action,send,
+        2027-01-04T08:00:00Z,bob,,assign,form,old
+        2027-01-04T10:00:00Z,bob,phone,view,pay,
+        2027-01-06T09:00:00Z,bob,,action,send,
+        """,
+    )
+    output = """
+      == form: old (control) or new (trial)
+      A setting takes effect as soon as it's downloaded.
+      Actions count for 2 days from each customer's start.
+
+      Customers who took send
+      Among     old  Acted    Rate  new  Acted    Rate  Difference     95% interval
+      assigned    1      0    0.0%    1      1  100.0%      +100.0  -42.1 to +100.0
+      exposed     1      1  100.0%    1      1  100.0%         0.0   -75.4 to +75.4
+      clean       1      1  100.0%    1      1  100.0%         0.0   -75.4 to +75.4
+
+      """
+    expect run_command("x.json log.csv --compare --within 1 --within 2") == printed(output)
   })
 }

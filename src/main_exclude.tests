@@ -1,8 +1,8 @@
 // The command with --exclude.
 import server/scenarios { CommandResult, run_command, write_file }
 import ./command {
-  example, example_lines, example_log_without, printed, refused, with_tool, write_experiments,
-  write_sample,
+  example, example_lines, example_log_without, log_of_ann, printed, refused, small_form, with_tool,
+  write_experiments, write_sample,
 }
 import ./experiments { Experiment }
 import ./model { Sample, Terms }
@@ -13,15 +13,15 @@ fn short_form() -> Experiment { Experiment { ..example(), name: "form", actions:
 
 // Ann is clean under the control, and qa1 under the trial.
 const ann_and_tester = """
-      2027-01-04T08:00:00Z,ann,,assign,form,classic
-      2027-01-04T11:00:00Z,ann,phone,view,transfer,
-      2027-01-04T12:00:00Z,ann,phone,action,sent,
-      2027-01-04T08:00:00Z,qa1,,assign,form,guided
-      2027-01-04T09:00:00Z,qa1,phone,download,form,guided
-      2027-01-04T10:00:00Z,qa1,phone,launch,,
-      2027-01-04T11:00:00Z,qa1,phone,view,transfer,
-      2027-01-04T12:00:00Z,qa1,phone,action,sent,
-      """
+  2027-01-04T08:00:00Z,ann,,assign,form,classic
+  2027-01-04T11:00:00Z,ann,phone,view,transfer,
+  2027-01-04T12:00:00Z,ann,phone,action,sent,
+  2027-01-04T08:00:00Z,qa1,,assign,form,guided
+  2027-01-04T09:00:00Z,qa1,phone,download,form,guided
+  2027-01-04T10:00:00Z,qa1,phone,launch,,
+  2027-01-04T11:00:00Z,qa1,phone,view,transfer,
+  2027-01-04T12:00:00Z,qa1,phone,action,sent,
+  """
 
 // Who is left out
 
@@ -207,6 +207,37 @@ test "a listed id has to match whole, and in the same case" with scenarios {
       + `"actions":[]}]}`
       + "\n"
     expect run_command("x.json log.csv --exclude staff.txt --json") == printed(output)
+  })
+}
+
+test "an id with a zero-width space is accepted, and matches nobody" with scenarios {
+  with_tool(() => {
+    write_experiments([small_form()])
+    write_file(
+      "log.csv",
+      log_of_ann + """
+        2027-01-04T08:00:00Z,qa1,,assign,form,old
+        2027-01-04T08:00:00Z,qa2,,assign,form,new
+        2027-01-04T08:30:00Z,qa2,phone,view,pay,
+        2027-01-04T09:00:00Z,qa2,phone,download,form,
+        2027-01-04T10:00:00Z,qa2,phone,view,pay,
+        """,
+    )
+    write_file("staff.txt", "qa1\nann\u{200b}\n")
+    write_file("tests.txt", "qa2\n")
+    output = `{"experiment":"form","totals":[{"design":"old","assigned":0,"clean":0,"mixed":0,`
+      + `"unexposed":0},{"design":"new","assigned":1,"clean":1,"mixed":0,"unexposed":0}],`
+      + `"customers":[{"customer":"ann","original":"new","group":"clean","saw_both":false,`
+      + `"assignments":[{"time":"2027-01-04T08:00:00.000Z","design":"new"}],`
+      + `"periods":[{"design":"new","start":"2027-01-04T10:00:00.000Z","end":null,"views":1}],`
+      + `"crossovers":[],"actions":[{"time":"2027-01-04T11:00:00.000Z","name":"send",`
+      + `"placement":"during","period":0,"design":"new"}]}]}`
+      + "\n"
+    expect run_command("x.json log.csv --exclude staff.txt --exclude tests.txt --json")
+      == CommandResult {
+        ..printed(output),
+        stderr: "exposure: left out 1 listed account that saw both designs of \"form\": \"qa2\"\n",
+      }
   })
 }
 

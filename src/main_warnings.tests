@@ -1,9 +1,10 @@
 // The command's warnings about the logs, in the order that it gives them. The one about accounts
 // that a list left out is in main_exclude.tests.
+import time
 import server/scenarios { CommandResult, run_command, write_file }
 import ./command {
-  example, example_events, example_lines, example_log_without, example_report, printed, refused,
-  with_tool, write_experiments, write_sample,
+  example, example_events, example_lines, example_log_without, example_report, log_of_ann, printed,
+  refused, small_form, with_tool, write_experiments, write_sample,
 }
 import ./experiments { Experiment }
 import ./model { Row, Sample, Terms }
@@ -56,6 +57,15 @@ test "a screen that nobody viewed gets a warning" with scenarios {
       ..printed(example_report),
       stderr: "exposure: the logs have no view of \"reveiw\", a screen of \"transfer-form\"\n",
     }
+  })
+}
+
+test "an unviewed screen that's named twice gets two warnings" with scenarios {
+  with_tool(() => {
+    write_experiments([Experiment { ..example(), screens: ["home", "transfer", "home"] }])
+    warning = "exposure: the logs have no view of \"home\", a screen of \"transfer-form\"\n"
+    expect run_command("x.json log.csv")
+      == CommandResult { ..printed(example_report), stderr: warning.repeat(2) }
   })
 }
 
@@ -235,6 +245,30 @@ test "a download that a slow clock loses gets a warning, and the result stays" w
       """
     expect run_command("e.json x.csv --customer ann")
       == CommandResult { ..printed(output), stderr: slow_clocks("1 blank download") }
+  })
+}
+
+test "a slow clock gets a warning even if the assignment is at the experiment's end"
+    with scenarios {
+  with_tool(() => {
+    write_experiments([Experiment { ..small_form(), ends: time.parse("2027-01-04T12:00:00Z") }])
+    write_file(
+      "log.csv",
+      log_of_ann + """
+        2027-01-04T11:59:00Z,bob,phone,download,form,
+        2027-01-04T12:00:00Z,bob,,assign,form,new
+        """,
+    )
+    output = """
+      == form: old (control) or new (trial)
+      A setting takes effect as soon as it's downloaded.
+      Events from 2027-01-04T12:00:00Z on are left out.
+
+      bob: never assigned, saw neither design
+
+      """
+    expect run_command("x.json log.csv --customer bob")
+      == CommandResult { ..printed(output), stderr: slow_clocks("1 blank download", "form") }
   })
 }
 
