@@ -3,6 +3,7 @@ import csv
 import time
 import ./events { Customer, Event, What }
 import ./experiments { Design, Experiment }
+import ./invalid_line { InvalidLine }
 import ./times { is_in_leap_second }
 
 const columns: List<Text> = ["time", "customer", "device", "event", "name", "design"]
@@ -12,8 +13,6 @@ data Row { time: Text, customer: Text, device: Text, event: Text, name: Text, de
 Row is csv.Csv
 
 type Kind = assign | download | launch | view | action
-
-pub data InvalidLog { line: Int, reason: Text }
 
 data InvalidRow { reason: Text }
 
@@ -112,7 +111,7 @@ pub fn EventLog.add_file(edit self, experiments: [Experiment], text: Str) {
   if is_multiline(reader.names) { @multiline_rows.push(reader.line) }
   reader.rename_columns(name => name.trim().lower_ascii()) catch e { fail invalid_csv(e) }
   if columns.first_where(column => not reader.names.has(column)) is some(missing) {
-    fail InvalidLog { line: reader.line, reason: "there's no column named \"{missing}\"" }
+    fail InvalidLine { line: reader.line, reason: "there's no column named \"{missing}\"" }
   }
 
   while reader.next() catch e { fail invalid_csv(e) } {
@@ -128,10 +127,10 @@ pub fn EventLog.add_file(edit self, experiments: [Experiment], text: Str) {
 
     if is_multiline(reader.row) { @multiline_rows.push(reader.line) }
     row = reader.decode<Row>(csv.RecordOptions { trim_cells: true }) catch e {
-      fail InvalidLog { line: e.line, reason: "{e.message}" }
+      fail InvalidLine { line: e.line, reason: "{e.message}" }
     }
 
-    @add_row(experiments, row) catch e { fail InvalidLog { line: reader.line, reason: e.reason } }
+    @add_row(experiments, row) catch e { fail InvalidLine { line: reader.line, reason: e.reason } }
   }
 
   proof count_same(
@@ -168,8 +167,8 @@ pub fn EventLog.into_customers(take self) -> List<Customer> {
 
 fn is_multiline(cells: [Text]) -> Bool { cells.any(cell => cell.has('\n')) }
 
-fn invalid_csv(error: csv.ParseError) -> InvalidLog {
-  InvalidLog { line: error.line, reason: "{error.kind.message()}" }
+fn invalid_csv(error: csv.ParseError) -> InvalidLine {
+  InvalidLine { line: error.line, reason: "{error.kind.message()}" }
 }
 
 fn EventLog.add_row(edit self, experiments: [Experiment], row: Row) {

@@ -1,9 +1,8 @@
 // The staff and test accounts that are left out of the results.
+import ./invalid_line { InvalidLine }
 import ./outcomes { Outcome }
 
 const padding = ascii_set(" \t")
-
-pub data InvalidList { line: Int, reason: Text }
 
 // Reads a list with one id on each line. `lines` drops a byte order mark and Windows line endings.
 pub fn parse(text: Str) -> Set<Text> {
@@ -30,7 +29,7 @@ pub fn parse(text: Str) -> Set<Text> {
     id = line.trim_chars(padding)
     for character in id.chars {
       if sign_of_damage(character) is some(sign) {
-        fail InvalidList { line: index + 1, reason: "the id contains {sign}" }
+        fail InvalidLine { line: index + 1, reason: "the id contains {sign}" }
       }
     }
 

@@ -13,6 +13,7 @@ import ./events { Customer }
 import ./exclusions { leave_out }
 import ./experiments { Experiment }
 import ./export { export }
+import ./invalid_line { InvalidLine }
 import ./outcomes { Outcome, rebuild }
 import ./report { report }
 import ./rules
@@ -47,6 +48,10 @@ Options is cli.Cli {
 // The ways that a run can fail. Each one holds the message for the user.
 type Failure = invalid_input(Text) | read_failed(Text) | write_failed(Text)
 
+fn refusal(file: cli.File, invalid: InvalidLine) -> Failure {
+  :invalid_input("{file.text()}:{invalid.line}: {invalid.reason}")
+}
+
 fn read_text(file: cli.File) -> Text {
   io.read_text(file.path()) catch e { fail Failure.read_failed("{e}") }
 }
@@ -60,10 +65,7 @@ fn read_listed(files: [cli.File]) -> Set<Text> {
   var listed = Set<Text>()
   for file in files {
     text = read_text(file)
-    ids = exclusions.parse(text) catch e {
-      fail Failure.invalid_input("{file.text()}:{e.line}: {e.reason}")
-    }
-
+    ids = exclusions.parse(text) catch e { fail refusal(file, e) }
     listed.add_all(ids)
   }
 
@@ -74,9 +76,7 @@ fn read_customers(described: [Experiment], files: [cli.File]) -> List<Customer> 
   var log = EventLog.new(), repeats = List<Int>(), multiline_rows = List<List<Int>>()
   for file in files {
     text = read_text(file)
-    log.add_file(described, text) catch e {
-      fail Failure.invalid_input("{file.text()}:{e.line}: {e.reason}")
-    }
+    log.add_file(described, text) catch e { fail refusal(file, e) }
 
     repeats.push(log.repeats())
     multiline_rows.push(log.multiline_rows)
