@@ -233,21 +233,19 @@ fn render(
       .join("\n")
   }
 
-  if options.json {
-    return described
-      .map(experiment => export(experiment, results(experiment, customers, listed)))
-      .join("")
-  }
+  sections = described.map(experiment => {
+    outcomes = results(experiment, customers, listed)
+    if options.json {
+      export(experiment, outcomes)
+    } else if options.compare {
+      compare(experiment, outcomes, options.within)
+    } else {
+      report(experiment, outcomes)
+    }
+  })
 
-  if options.compare {
-    return described
-      .map(
-        experiment => compare(experiment, results(experiment, customers, listed), options.within)
-      )
-      .join("\n")
-  }
-
-  described.map(experiment => report(experiment, results(experiment, customers, listed))).join("\n")
+  // A blank line goes between experiments, except in the JSON.
+  sections.join(if options.json { "" } else { "\n" })
 }
 
 fn run(options: Options) {
