@@ -1,20 +1,9 @@
 // Reads CSV files of events, whose rows may be in any order.
 import csv
-import time
-import ./events { Customer, Event, What }
-import ./experiments { Design, Experiment }
+import ./events { Customer, Event }
+import ./experiments { Experiment }
 import ./invalid_line { InvalidLine }
-import ./times { is_in_leap_second }
-
-const columns: List<Text> = ["time", "customer", "device", "event", "name", "design"]
-
-data Row { time: Text, customer: Text, device: Text, event: Text, name: Text, design: Text }
-
-Row is csv.Csv
-
-type Kind = assign | download | launch | view | action
-
-data InvalidRow { reason: Text }
+import ./log_rows { Row, columns, read_event }
 
 pub data Entry { customer: Text, event: Event }
 
@@ -172,10 +161,8 @@ fn invalid_csv(error: csv.ParseError) -> InvalidLine {
 }
 
 fn EventLog.add_row(edit self, experiments: [Experiment], row: Row) {
-  claim if succeeds and read_what(experiments, row) returns some(what) {
-    time.parse(row.time) is some(at)
-      and @entries
-        == old @entries + [Entry { customer: row.customer, event: Event { time: at, what } }]
+  claim if succeeds and read_event(experiments, row) returns some(event) {
+    @entries == old @entries + [Entry { customer: row.customer, event }]
   } else {
     @entries == old @entries
   }
@@ -183,19 +170,9 @@ fn EventLog.add_row(edit self, experiments: [Experiment], row: Row) {
   claim if succeeds { @rows_accounted_for() == (old self).rows_accounted_for() + 1 }
   claim @latest_actions == old @latest_actions + actions_of(@entries[(old @entries).size..])
 
-  at = time.parse(row.time) else fail InvalidRow {
-    reason: "the time \"{row.time}\" isn't like 2027-01-04T09:30:00Z or 2027-01-04T10:30:00+01:00",
-  }
-
-  if is_in_leap_second(row.time) {
-    fail InvalidRow { reason: "the time \"{row.time}\" is in a leap second, which isn't supported" }
-  }
-
-  customer = required(row.customer, "customer")
-
-  if read_what(experiments, row) is some(what) {
-    event = Event { time: at, what }
-    match what {
+  customer = row.customer
+  if read_event(experiments, row) is some(event) {
+    match event.what {
       :assign(experiment, _) => @assigned_experiments.add(experiment)
       :download(_, experiment, _) => @downloaded_experiments.add(experiment)
       :launch(_) => @has_launch = true
@@ -211,59 +188,4 @@ fn EventLog.add_row(edit self, experiments: [Experiment], row: Row) {
   } else {
     @unknown_experiments.get_or_insert(row.name, 0) += 1
   }
-}
-
-// Returns none only if the row is about an experiment that isn't among `experiments`.
-fn read_what(experiments: [Experiment], row: Row) -> What? {
-  claim if succeeds {
-    (result is none)
-      == ((row.event == "assign" or row.event == "download")
-        and every experiment in experiments { experiment.name != row.name })
-  }
-
-  kind = Kind.from_name(row.event) else fail InvalidRow {
-    reason: "the event \"{row.event}\" isn't assign, download, launch, view or action",
-  }
-
-  // A view's design is worked out by the replay, so one that's given would be silently overruled.
-  if kind is :launch | :view | :action and not row.design.is_empty() {
-    fail InvalidRow { reason: "only an assign or a download can have a design" }
-  }
-
-  match kind {
-    :assign => {
-      design = required(row.design, "design")
-      experiment = try find_experiment(experiments, row)
-      :assign(experiment.name, read_design(experiment, design))
-    }
-    :download => {
-      device = required(row.device, "device")
-      experiment = try find_experiment(experiments, row)
-      if row.design.is_empty() { return :download(device, experiment.name, none) }
-      :download(device, experiment.name, read_design(experiment, row.design))
-    }
-    :launch => :launch(required(row.device, "device"))
-    :view => :view(required(row.device, "device"), required(row.name, "name"))
-    :action => :action(required(row.name, "name"))
-  }
-}
-
-fn find_experiment(experiments: [Experiment], row: Row) -> read Experiment? {
-  from experiments
-
-  name = required(row.name, "name")
-  experiments.first_where(experiment => experiment.name == name)
-}
-
-fn read_design(experiment: Experiment, name: Str) -> Design {
-  experiment.design_named(name) else fail InvalidRow {
-    reason: "the design \"{name}\" isn't {experiment.control} or {experiment.trial}",
-  }
-}
-
-fn required(cell: Str, column: Str) -> Str {
-  from cell
-
-  if cell.is_empty() { fail InvalidRow { reason: "the {column} is missing" } }
-  cell
 }
