@@ -1,11 +1,10 @@
 // Reads CSV files of events, whose rows may be in any order.
 import csv
-import ./events { Customer, Event }
+import ./coverage { Coverage }
+import ./events { Customer, Entry, Event }
 import ./experiments { Experiment }
 import ./invalid_line { InvalidLine }
 import ./log_rows { Row, columns, read_event }
-
-pub data Entry { customer: Text, event: Event }
 
 pub spec fn events_of(entries: [Entry], customer: Text) -> [Event] {
   entries.filter(entry => entry.customer == customer).map(entry => entry.event)
@@ -17,13 +16,7 @@ pub spec fn actions_of(entries: [Entry]) -> [Entry] {
 
 pub type EventLog {
   by_customer: Map<Text, List<Event>> = Map(),
-  pub readonly viewed_screens: Set<Text> = Set(),
-  pub readonly taken_actions: Set<Text> = Set(),
-  pub readonly assigned_experiments: Set<Text> = Set(),
-  pub readonly downloaded_experiments: Set<Text> = Set(),
-  pub readonly has_launch: Bool = false,
-  // How many rows were left out, for each experiment that the experiments file doesn't have.
-  pub readonly unknown_experiments: Map<Text, Int> = Map(),
+  pub readonly coverage: Coverage = Coverage.new(),
   // Where each row that has a cell of several lines begins, in the file that was added last.
   pub readonly multiline_rows: List<Int> = [],
   // The action rows of the file that was added last, and those of the files before it.
@@ -33,21 +26,7 @@ pub type EventLog {
   pub readonly entries: ProofOnly<List<Entry>> = proof_only([]),
 }
   claim every id: Text { (@by_customer.get(id) else []) == events_of(@entries, id) }
-  // An action has been taken if any row names it, whoever's and whenever.
-  claim every name: Text {
-    @taken_actions.has(name) == @entries.any(entry => entry.event.what == :action(name))
-  }
-  // The same goes for an experiment's assignments and downloads, and for launches.
-  claim every name: Text {
-    @assigned_experiments.has(name)
-      == @entries.any(entry => entry.event.what is :assign(experiment, _) and experiment == name)
-  }
-  claim every name: Text {
-    @downloaded_experiments.has(name) == @entries.any(
-      entry => entry.event.what is :download(_, experiment, _) and experiment == name
-    )
-  }
-  claim @has_launch == @entries.any(entry => entry.event.what is :launch(_))
+  claim @coverage.is_exact_for(@entries)
   // Every action that's been read is kept for finding repeats, and nothing else is.
   claim every entry: Entry {
     (@earlier_actions.has(entry) or @latest_actions.has(entry)) == actions_of(@entries).has(entry)
@@ -61,7 +40,7 @@ pub fn EventLog.new() -> EventLog {
 
 // Rows that became events, and rows that were left out with a warning.
 pub spec fn EventLog.rows_accounted_for(self) -> Int {
-  @entries.size + @unknown_experiments.values().sum()
+  @entries.size + @coverage.unknown_experiments.values().sum()
 }
 
 // The rows of a CSV file, below its header.
@@ -172,20 +151,11 @@ fn EventLog.add_row(edit self, experiments: [Experiment], row: Row) {
 
   customer = row.customer
   if read_event(experiments, row) is some(event) {
-    match event.what {
-      :assign(experiment, _) => @assigned_experiments.add(experiment)
-      :download(_, experiment, _) => @downloaded_experiments.add(experiment)
-      :launch(_) => @has_launch = true
-      :view(_, screen) => @viewed_screens.add(screen)
-      :action(name) => {
-        @taken_actions.add(name)
-        @latest_actions.push(Entry { customer, event })
-      }
-    }
-
+    @coverage.add(event.what)
+    if event.what is :action(_) { @latest_actions.push(Entry { customer, event }) }
     @entries = proof_only(@entries + [Entry { customer, event }])
     @by_customer.get_or_insert(customer, []).push(event)
   } else {
-    @unknown_experiments.get_or_insert(row.name, 0) += 1
+    @coverage.add_unknown(row.name)
   }
 }

@@ -57,7 +57,8 @@ test "names and ids keep their case" {
     :action("Send"),
     :view("Phone", "Pay"),
   ]
-  expect read_files([one_of_each.replace("form", "Form")]).unknown_experiments.keys() == ["Form"]
+  expect read_files([one_of_each.replace("form", "Form")]).coverage.unknown_experiments.keys()
+    == ["Form"]
   expect row_refusal("ann,,assign,form,New") == `2: the design "New" isn't old or new`
 }
 
@@ -69,7 +70,7 @@ test "a log that's given twice has each event twice" {
 test "rows for other experiments are counted" {
   row = "1970-01-01T00:00:01Z,ann,phone,download,logo,blue\n"
   log = read_files([header + row + row.replace("download", "assign")])
-  expect log.unknown_experiments == Map.of_pairs([("logo", 2)])
+  expect log.coverage.unknown_experiments == Map.of_pairs([("logo", 2)])
   expect log.into_customers().is_empty()
 }
 

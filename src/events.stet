@@ -3,6 +3,9 @@ import ./experiments { Design }
 
 pub data Event { time: Moment, what: What }
 
+// An event, and whose it is.
+pub data Entry { customer: Text, event: Event }
+
 // A download with no design fetched whatever the customer was assigned at the time.
 pub type What =
   | assign(experiment: Text, design: Design)

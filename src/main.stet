@@ -7,6 +7,7 @@ import io
 import system
 import ./compare { compare }
 import ./comparisons { Days }
+import ./coverage { Coverage }
 import ./early_downloads { count_early_downloads, max_clock_lag }
 import ./event_log { EventLog }
 import ./events { Customer }
@@ -82,8 +83,8 @@ fn read_customers(described: [Experiment], files: [cli.File]) -> List<Customer> 
     multiline_rows.push(log.multiline_rows)
   }
 
-  warn_of_misspellings(described, log)
-  for experiment in described { warn_of_missing_exports(experiment, log) }
+  warn_of_misspellings(described, log.coverage)
+  for experiment in described { warn_of_missing_exports(experiment, log.coverage) }
   customers = log.into_customers()
   warn_of_slow_clocks(described, customers)
   for index, file in files { warn_of_stray_quotes(file, multiline_rows[index]) }
@@ -92,8 +93,8 @@ fn read_customers(described: [Experiment], files: [cli.File]) -> List<Customer> 
 }
 
 // A name that the files spell differently would otherwise lose exposures or actions silently.
-fn warn_of_misspellings(described: [Experiment], log: EventLog) {
-  for name, rows in log.unknown_experiments {
+fn warn_of_misspellings(described: [Experiment], coverage: Coverage) {
+  for name, rows in coverage.unknown_experiments {
     _ = tell(
       0,
       "left out {rows.with_noun("row")} for \"{name}\", which isn't in the experiments file",
@@ -102,7 +103,7 @@ fn warn_of_misspellings(described: [Experiment], log: EventLog) {
 
   for experiment in described {
     for screen in experiment.screens {
-      if not log.viewed_screens.has(screen) {
+      if not coverage.viewed_screens.has(screen) {
         _ = tell(0, "the logs have no view of \"{screen}\", a screen of \"{experiment.name}\"")
       }
     }
@@ -110,7 +111,7 @@ fn warn_of_misspellings(described: [Experiment], log: EventLog) {
 
   for experiment in described {
     for action in Set.of(experiment.actions) {
-      if not log.taken_actions.has(action) {
+      if not coverage.taken_actions.has(action) {
         _ = tell(0, "the logs have no action \"{action}\", an action of \"{experiment.name}\"")
       }
     }
@@ -118,11 +119,11 @@ fn warn_of_misspellings(described: [Experiment], log: EventLog) {
 }
 
 // Logs that lack a whole kind of row still give a believable report.
-fn warn_of_missing_exports(experiment: Experiment, log: EventLog) {
+fn warn_of_missing_exports(experiment: Experiment, coverage: Coverage) {
   name = experiment.name
-  if not log.assigned_experiments.has(name) { warn_of_missing("assign", name) }
-  if not log.downloaded_experiments.has(name) { warn_of_missing("download", name) }
-  if experiment.takes_effect is :next_launch and not log.has_launch {
+  if not coverage.assigned_experiments.has(name) { warn_of_missing("assign", name) }
+  if not coverage.downloaded_experiments.has(name) { warn_of_missing("download", name) }
+  if experiment.takes_effect is :next_launch and not coverage.has_launch {
     warn_of_missing("launch", name)
   }
 }
