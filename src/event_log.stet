@@ -1,10 +1,23 @@
-// Reads CSV files of events, whose rows may be in any order.
+// Reads CSV files of events, whose rows may be in any order, and gathers each customer's events.
 import csv
 import ./coverage { Coverage }
 import ./events { Customer, Entry, Event }
 import ./experiments { Experiment }
 import ./invalid_line { InvalidLine }
 import ./log_rows { Row, columns, read_event }
+import ./repeats { RepeatFinder }
+
+// All that the logs hold. The customers are in order of their ids, and the files as they were
+// added.
+pub data Logs { customers: List<Customer>, coverage: Coverage, files: List<FileSummary> }
+
+pub data FileSummary {
+  name: Text,
+  // How many of its action rows are also in a file before it.
+  repeats: Int,
+  // The line where each row that has a cell of several lines begins.
+  multiline_rows: List<Int>,
+}
 
 pub spec fn events_of(entries: [Entry], customer: Text) -> [Event] {
   entries.filter(entry => entry.customer == customer).map(entry => entry.event)
@@ -14,14 +27,12 @@ pub spec fn actions_of(entries: [Entry]) -> [Entry] {
   entries.filter(entry => entry.event.what is :action(_))
 }
 
+// The logs while they're being read.
 pub type EventLog {
   by_customer: Map<Text, List<Event>> = Map(),
-  pub readonly coverage: Coverage = Coverage.new(),
-  // Where each row that has a cell of several lines begins, in the file that was added last.
-  pub readonly multiline_rows: List<Int> = [],
-  // The action rows of the file that was added last, and those of the files before it.
-  latest_actions: List<Entry> = [],
-  earlier_actions: Set<Entry> = Set(),
+  coverage: Coverage = Coverage.new(),
+  repeats: RepeatFinder = RepeatFinder.new(),
+  pub readonly files: List<FileSummary> = [],
   // Every event that's been read so far, from all the files.
   pub readonly entries: ProofOnly<List<Entry>> = proof_only([]),
 }
@@ -29,11 +40,12 @@ pub type EventLog {
   claim @coverage.is_exact_for(@entries)
   // Every action that's been read is kept for finding repeats, and nothing else is.
   claim every entry: Entry {
-    (@earlier_actions.has(entry) or @latest_actions.has(entry)) == actions_of(@entries).has(entry)
+    (@repeats.in_earlier_files.has(entry) or @repeats.in_this_file.has(entry))
+      == actions_of(@entries).has(entry)
   }
 
 pub fn EventLog.new() -> EventLog {
-  claim result.entries.size == 0
+  claim result.entries.size == 0 and result.files.is_empty()
 
   EventLog {}
 }
@@ -50,9 +62,12 @@ spec fn rows_with_breaks(text: [u8]) -> Int {
   csv.table_of(text, ',').count(row => row.any(cell => cell.has('\n')))
 }
 
-pub fn EventLog.add_file(edit self, experiments: [Experiment], text: Str) {
+pub fn EventLog.add_file(edit self, experiments: [Experiment], name: Str, text: Str) {
   // A later file adds to the earlier ones, and takes nothing away.
   claim (old @entries).is_prefix_of(@entries)
+  claim if succeeds {
+    @files.last() is some(file) and file.name == name and @files == old @files + [file]
+  }
 
   // No row is skipped or read twice.
   claim if succeeds {
@@ -62,22 +77,20 @@ pub fn EventLog.add_file(edit self, experiments: [Experiment], text: Str) {
   // The repeats are this file's action rows whose customer, name and instant are in an earlier
   // file.
   claim if succeeds {
-    @repeats()
+    @files.last()?.repeats
       == actions_of(@entries[(old @entries).size..]).count(action => (old @entries).has(action))
   }
 
   // Each row that has a line break in a cell is noted once, and the header is a row too.
   claim if succeeds {
-    @multiline_rows.size == rows_with_breaks(csv.without_bom(text, true))
+    @files.last()?.multiline_rows.size == rows_with_breaks(csv.without_bom(text, true))
   }
 
-  @earlier_actions.extend(@latest_actions)
-  @latest_actions.clear()
-  @multiline_rows.clear()
-
+  @repeats.start_file()
+  var multiline_rows = List<Int>()
   var reader = csv.named_reader(text, ',') catch e { fail invalid_csv(e) }
-  if is_multiline(reader.names) { @multiline_rows.push(reader.line) }
-  reader.rename_columns(name => name.trim().lower_ascii()) catch e { fail invalid_csv(e) }
+  if is_multiline(reader.names) { multiline_rows.push(reader.line) }
+  reader.rename_columns(column => column.trim().lower_ascii()) catch e { fail invalid_csv(e) }
   if columns.first_where(column => not reader.names.has(column)) is some(missing) {
     fail InvalidLine { line: reader.line, reason: "there's no column named \"{missing}\"" }
   }
@@ -85,15 +98,15 @@ pub fn EventLog.add_file(edit self, experiments: [Experiment], text: Str) {
   while reader.next() catch e { fail invalid_csv(e) } {
     invariant @rows_accounted_for() + csv.table_of(reader.remaining(), ',').size
       == (old self).rows_accounted_for() + row_count(text)
-    invariant @multiline_rows.size + rows_with_breaks(reader.remaining())
+    invariant multiline_rows.size + rows_with_breaks(reader.remaining())
       == rows_with_breaks(csv.without_bom(text, true))
     invariant (old @entries).is_prefix_of(@entries)
-    invariant @latest_actions == actions_of(@entries[(old @entries).size..])
+    invariant @repeats.in_this_file == actions_of(@entries[(old @entries).size..])
     invariant every entry: Entry {
-      @earlier_actions.has(entry) == actions_of(old @entries).has(entry)
+      @repeats.in_earlier_files.has(entry) == actions_of(old @entries).has(entry)
     }
 
-    if is_multiline(reader.row) { @multiline_rows.push(reader.line) }
+    if is_multiline(reader.row) { multiline_rows.push(reader.line) }
     row = reader.decode<Row>(csv.RecordOptions { trim_cells: true }) catch e {
       fail InvalidLine { line: e.line, reason: "{e.message}" }
     }
@@ -102,35 +115,36 @@ pub fn EventLog.add_file(edit self, experiments: [Experiment], text: Str) {
   }
 
   proof count_same(
-    @latest_actions,
-    action => @earlier_actions.has(action),
+    @repeats.in_this_file,
+    action => @repeats.in_earlier_files.has(action),
     action => (old @entries).has(action),
   )
+  @files.push(FileSummary { name, repeats: @repeats.count(), multiline_rows })
 }
 
-// How many action rows of the file that was added last are also in a file before it.
-pub fn EventLog.repeats(self) -> Int {
-  @latest_actions.count(action => @earlier_actions.has(action))
-}
-
-// Returns the customers in order of their ids.
-pub fn EventLog.into_customers(take self) -> List<Customer> {
+pub fn EventLog.finish(take self) -> Logs {
   // An id is one customer, however many files it's in, and they have each of its events once.
-  claim every i in 0..result.size, j in i + 1..result.size { result[i].id < result[j].id }
-  claim every entry in old @entries {
-    any customer in result { customer.id == entry.customer }
+  claim every i in 0..result.customers.size, j in i + 1..result.customers.size {
+    result.customers[i].id < result.customers[j].id
   }
 
-  claim every customer in result {
+  claim every entry in old @entries {
+    any customer in result.customers { customer.id == entry.customer }
+  }
+
+  claim every customer in result.customers {
     is_permutation(customer.events, events_of(old @entries, customer.id))
   }
+
+  // The warnings are given just what was gathered.
+  claim result.coverage == old @coverage and result.files == old @files
 
   prove every entry in @entries { @by_customer.has(entry.customer) }
 
   var customers = List<Customer>()
   for id, events in take @by_customer { customers.push(Customer.new(id, events)) }
   customers.sort_by(customer => customer.id[..])
-  customers
+  Logs { customers, coverage: take @coverage, files: take @files }
 }
 
 fn is_multiline(cells: [Text]) -> Bool { cells.any(cell => cell.has('\n')) }
@@ -147,12 +161,13 @@ fn EventLog.add_row(edit self, experiments: [Experiment], row: Row) {
   }
 
   claim if succeeds { @rows_accounted_for() == (old self).rows_accounted_for() + 1 }
-  claim @latest_actions == old @latest_actions + actions_of(@entries[(old @entries).size..])
+  claim @repeats.in_this_file
+    == old @repeats.in_this_file + actions_of(@entries[(old @entries).size..])
 
   customer = row.customer
   if read_event(experiments, row) is some(event) {
     @coverage.add(event.what)
-    if event.what is :action(_) { @latest_actions.push(Entry { customer, event }) }
+    if event.what is :action(_) { @repeats.add(Entry { customer, event }) }
     @entries = proof_only(@entries + [Entry { customer, event }])
     @by_customer.get_or_insert(customer, []).push(event)
   } else {

@@ -1,10 +1,10 @@
 import tasks
 import ./samples { form, header, second }
 
-fn read_files(files: [Text]) -> EventLog {
+pub fn read_files(files: [Text], described: [Experiment] = [form()]) -> Logs {
   var log = EventLog.new()
-  for file in files { log.add_file([form()], file) }
-  log
+  for n, file in files { log.add_file(described, "{n}.csv", file) }
+  log.finish()
 }
 
 fn refusal(file: Str) -> Text {
@@ -25,7 +25,7 @@ const one_of_each = """
   """
 
 test "events at one instant are ordered by their kind, and then as they were read" {
-  expect read_files([one_of_each]).into_customers()[0].events.map(event => event.what) == [
+  expect read_files([one_of_each]).customers[0].events.map(event => event.what) == [
     :assign("form", :trial),
     :launch("phone"),
     :download("phone", "form", :control),
@@ -39,17 +39,17 @@ test "files are merged by time, whatever their offsets, columns and line endings
   plain = "{header}1970-01-01T00:00:09Z,bob,,action,send,\n1970-01-01T00:00:02Z,ann,,action,send,"
   exported = "\u{feff}Event, Name,Design,Device,Customer,Time,Region\r\n"
     + "action,cancel,,, bob ,1970-01-01T01:00:03+01:00,EU\r\n"
-  customers = read_files([plain, exported]).into_customers()
+  customers = read_files([plain, exported]).customers
   expect customers.map(customer => customer.id) == ["ann", "bob"]
   expect customers[1].events.map(event => event.time) == [second(3), second(9)]
 }
 
 test "names and ids keep their case" {
-  customers = read_files([one_of_each, one_of_each.replace("ann", "Ann")]).into_customers()
+  customers = read_files([one_of_each, one_of_each.replace("ann", "Ann")]).customers
   expect customers.map(customer => customer.id) == ["Ann", "ann"]
 
   capitalized = one_of_each.replace("phone", "Phone").replace("pay", "Pay").replace("send", "Send")
-  expect read_files([capitalized]).into_customers()[0].events.map(event => event.what) == [
+  expect read_files([capitalized]).customers[0].events.map(event => event.what) == [
     :assign("form", :trial),
     :launch("Phone"),
     :download("Phone", "form", :control),
@@ -63,15 +63,14 @@ test "names and ids keep their case" {
 }
 
 test "a log that's given twice has each event twice" {
-  expect read_files([one_of_each, one_of_each]).into_customers().map(each => each.events.size)
-    == [12]
+  expect read_files([one_of_each, one_of_each]).customers.map(each => each.events.size) == [12]
 }
 
 test "rows for other experiments are counted" {
   row = "1970-01-01T00:00:01Z,ann,phone,download,logo,blue\n"
-  log = read_files([header + row + row.replace("download", "assign")])
-  expect log.coverage.unknown_experiments == Map.of_pairs([("logo", 2)])
-  expect log.into_customers().is_empty()
+  logs = read_files([header + row + row.replace("download", "assign")])
+  expect logs.coverage.unknown_experiments == Map.of_pairs([("logo", 2)])
+  expect logs.customers.is_empty()
 }
 
 test "a row that can't be replayed is refused, with its line" {
@@ -117,20 +116,13 @@ test "a header below blank lines is refused with its own line" {
 test "a row is read under its own experiment, wherever that is in the file" {
   described = List.filled_by(5, n => Experiment { ..form(), name: "e{n}", trial: "new{n}" })
   n = each(0..5)
-  var log = EventLog.new()
-  log.add_file(described, "{header}1970-01-01T00:00:01Z,ann,,assign,e{n},new{n}\n")
-  expect log.into_customers()[0].events.map(event => event.what) == [:assign("e{n}", :trial)]
+  logs = read_files(["{header}1970-01-01T00:00:01Z,ann,,assign,e{n},new{n}\n"], described)
+  expect logs.customers[0].events.map(event => event.what) == [:assign("e{n}", :trial)]
 }
 
 // Takes each file's rows, and returns how many of them are repeats.
 fn repeats(files: [Text]) -> List<Int> {
-  var log = EventLog.new(), counts = List<Int>()
-  for rows in files {
-    log.add_file([form()], header + rows)
-    counts.push(log.repeats())
-  }
-
-  counts
+  read_files(files.map(rows => header + rows)).files.map(file => file.repeats)
 }
 
 const sent = "1970-01-01T00:00:01Z,ann,phone,action,send,\n"
@@ -159,7 +151,7 @@ test "each row that any earlier file has is a repeat, but equal rows in one file
   expect repeats(["", sent.repeat(2), "", sent.repeat(3), sent]) == [0, 0, 0, 3, 1]
 }
 
-fn multiline_rows(file: Str) -> List<Int> { read_files([file]).multiline_rows }
+fn multiline_rows(file: Str) -> List<Int> { read_files([file]).files[0].multiline_rows }
 
 test "a row with cells of several lines is found once, at the line where it begins" {
   two_cells = "1970-01-01T00:00:01Z,\"a\nb\",\"c\r\n\r\nd\",launch,,\n"

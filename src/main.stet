@@ -9,7 +9,7 @@ import ./compare { compare }
 import ./comparisons { Days }
 import ./coverage { Coverage }
 import ./early_downloads { count_early_downloads, max_clock_lag }
-import ./event_log { EventLog }
+import ./event_log { EventLog, FileSummary, Logs }
 import ./events { Customer }
 import ./exclusions { leave_out }
 import ./experiments { Experiment }
@@ -73,23 +73,22 @@ fn read_listed(files: [cli.File]) -> Set<Text> {
   listed
 }
 
-fn read_customers(described: [Experiment], files: [cli.File]) -> List<Customer> {
-  var log = EventLog.new(), repeats = List<Int>(), multiline_rows = List<List<Int>>()
+fn read_logs(described: [Experiment], files: [cli.File]) -> Logs {
+  var log = EventLog.new()
   for file in files {
     text = read_text(file)
-    log.add_file(described, text) catch e { fail refusal(file, e) }
-
-    repeats.push(log.repeats())
-    multiline_rows.push(log.multiline_rows)
+    log.add_file(described, file.text(), text) catch e { fail refusal(file, e) }
   }
 
-  warn_of_misspellings(described, log.coverage)
-  for experiment in described { warn_of_missing_exports(experiment, log.coverage) }
-  customers = log.into_customers()
-  warn_of_slow_clocks(described, customers)
-  for index, file in files { warn_of_stray_quotes(file, multiline_rows[index]) }
-  warn_of_overlaps(files, repeats)
-  customers
+  log.finish()
+}
+
+fn warn_of_logs(described: [Experiment], logs: Logs) {
+  warn_of_misspellings(described, logs.coverage)
+  for experiment in described { warn_of_missing_exports(experiment, logs.coverage) }
+  warn_of_slow_clocks(described, logs.customers)
+  for file in logs.files { warn_of_stray_quotes(file) }
+  for file in logs.files { warn_of_overlap(file) }
 }
 
 // A name that the files spell differently would otherwise lose exposures or actions silently.
@@ -147,24 +146,22 @@ fn warn_of_slow_clocks(described: [Experiment], customers: [Customer]) {
 }
 
 // Two stray quotes make one valid cell of all the rows between them.
-fn warn_of_stray_quotes(file: cli.File, multiline_rows: [Int]) {
-  line = multiline_rows.first() else return
-  rows = multiline_rows.size.with_noun("row")
+fn warn_of_stray_quotes(file: FileSummary) {
+  line = file.multiline_rows.first() else return
+  rows = file.multiline_rows.size.with_noun("row")
   _ = tell(
     0,
-    "{file.text()}:{line}: a stray quote may be hiding rows. "
+    "{file.name}:{line}: a stray quote may be hiding rows. "
       + "The log has {rows} with a cell of several lines, starting here",
   )
 }
 
 // Rows have no ids, so an action that's in two exports can't be told from one that was taken twice.
-fn warn_of_overlaps(files: [cli.File], repeats: [Int]) {
-  for index, file in files {
-    if repeats[index] > 0 {
-      actions = repeats[index].with_noun("action")
-      _ = tell(0, "{file.text()} repeats {actions} from earlier files, and each repeat is counted")
-    }
-  }
+fn warn_of_overlap(file: FileSummary) {
+  if file.repeats == 0 { return }
+
+  actions = file.repeats.with_noun("action")
+  _ = tell(0, "{file.name} repeats {actions} from earlier files, and each repeat is counted")
 }
 
 fn warn_of_left_out(experiment: Experiment, saw_both: [Text]) {
@@ -252,8 +249,9 @@ fn render(
 fn run(options: Options) {
   described = read_experiments(options.experiments)
   listed = read_listed(options.exclude)
-  customers = read_customers(described, options.events)
-  output = render(options, described, customers, listed)
+  logs = read_logs(described, options.events)
+  warn_of_logs(described, logs)
+  output = render(options, described, logs.customers, listed)
   io.with_stdout(printer => printer(output)) catch e {
     fail Failure.write_failed("the output is incomplete: {e.text()}")
   }

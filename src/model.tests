@@ -3,7 +3,7 @@
 // people read in model_text.tests.
 import json
 import random
-import ./event_log { EventLog }
+import ./event_log { read_files }
 import ./events { Customer }
 import ./experiments { Experiment, Fallback, Rule }
 import ./export { export }
@@ -237,12 +237,7 @@ pub fn Sample.files(self) -> List<Text> {
 
 // What the program makes of the log.
 pub fn Sample.customers(self) -> List<Customer> {
-  var log = EventLog.new()
-  for file in @files() {
-    log.add_file([Experiment { ..form(), name: "logo" }, @experiment()], file)
-  }
-
-  log.into_customers()
+  read_files(@files(), [Experiment { ..form(), name: "logo" }, @experiment()]).customers
 }
 
 pub fn Sample.outcomes(self) -> List<Outcome> { rebuild(@experiment(), @customers()) }

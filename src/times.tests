@@ -1,6 +1,6 @@
 // Times as they're written, around a midnight that had a leap second.
 import json
-import ./event_log { EventLog }
+import ./event_log { read_files }
 import ./experiments
 import ./outcomes { Outcome }
 import ./samples { form, header }
@@ -31,9 +31,8 @@ fn outcome(view: Written, action: Written, end: Written) -> Outcome? {
   described = experiments.parse(file) catch _ { return none }
   rows = "2016-01-01T00:00:00Z,ann,,assign,form,old\n"
     + "{view.text()},ann,phone,view,pay,\n{action.text()},ann,,action,send,\n"
-  var log = EventLog.new()
-  log.add_file(described, header + rows) catch _ { return none }
-  Outcome.new(described[0], log.into_customers()[0])
+  logs = read_files([header + rows], described) catch _ { return none }
+  Outcome.new(described[0], logs.customers[0])
 }
 
 test "a view, an action and an end that are accepted keep the order that they happened in" (
