@@ -7,9 +7,7 @@ import io
 import system
 import ./compare { compare }
 import ./comparisons { Days }
-import ./coverage { Coverage }
-import ./early_downloads { count_early_downloads, max_clock_lag }
-import ./event_log { EventLog, FileSummary, Logs }
+import ./event_log { EventLog, Logs }
 import ./events { Customer }
 import ./exclusions { leave_out }
 import ./experiments { Experiment }
@@ -19,6 +17,7 @@ import ./outcomes { Outcome, rebuild }
 import ./report { report }
 import ./rules
 import ./timeline { timeline }
+import ./warnings
 
 // Rebuilds which design each customer really saw. EXPERIMENTS is a JSON file, and EVENTS are CSV
 // files with the columns time, customer, device, event, name and design.
@@ -83,95 +82,6 @@ fn read_logs(described: [Experiment], files: [cli.File]) -> Logs {
   log.finish()
 }
 
-fn warn_of_logs(described: [Experiment], logs: Logs) {
-  warn_of_misspellings(described, logs.coverage)
-  for experiment in described { warn_of_missing_exports(experiment, logs.coverage) }
-  warn_of_slow_clocks(described, logs.customers)
-  for file in logs.files { warn_of_stray_quotes(file) }
-  for file in logs.files { warn_of_overlap(file) }
-}
-
-// A name that the files spell differently would otherwise lose exposures or actions silently.
-fn warn_of_misspellings(described: [Experiment], coverage: Coverage) {
-  for name, rows in coverage.unknown_experiments {
-    _ = tell(
-      0,
-      "left out {rows.with_noun("row")} for \"{name}\", which isn't in the experiments file",
-    )
-  }
-
-  for experiment in described {
-    for screen in experiment.screens {
-      if not coverage.viewed_screens.has(screen) {
-        _ = tell(0, "the logs have no view of \"{screen}\", a screen of \"{experiment.name}\"")
-      }
-    }
-  }
-
-  for experiment in described {
-    for action in Set.of(experiment.actions) {
-      if not coverage.taken_actions.has(action) {
-        _ = tell(0, "the logs have no action \"{action}\", an action of \"{experiment.name}\"")
-      }
-    }
-  }
-}
-
-// Logs that lack a whole kind of row still give a believable report.
-fn warn_of_missing_exports(experiment: Experiment, coverage: Coverage) {
-  name = experiment.name
-  if not coverage.assigned_experiments.has(name) { warn_of_missing("assign", name) }
-  if not coverage.downloaded_experiments.has(name) { warn_of_missing("download", name) }
-  if experiment.takes_effect is :next_launch and not coverage.has_launch {
-    warn_of_missing("launch", name)
-  }
-}
-
-fn warn_of_missing(event: Str, experiment: Str) {
-  _ = tell(0, "the logs have no {event} row for \"{experiment}\", so an export may be missing")
-}
-
-// The logs can't say what such a download fetched, so it's still ignored.
-fn warn_of_slow_clocks(described: [Experiment], customers: [Customer]) {
-  counts = count_early_downloads(customers)
-  for experiment in described {
-    count = counts.get(experiment.name) else continue
-    _ = tell(
-      0,
-      "\"{experiment.name}\" has {count.with_noun("blank download")} at most "
-        + "{max_clock_lag.seconds()} seconds before the customer's first assignment. "
-        + "A slow clock may have lost a setting, so log each download's design",
-    )
-  }
-}
-
-// Two stray quotes make one valid cell of all the rows between them.
-fn warn_of_stray_quotes(file: FileSummary) {
-  line = file.multiline_rows.first() else return
-  rows = file.multiline_rows.size.with_noun("row")
-  _ = tell(
-    0,
-    "{file.name}:{line}: a stray quote may be hiding rows. "
-      + "The log has {rows} with a cell of several lines, starting here",
-  )
-}
-
-// Rows have no ids, so an action that's in two exports can't be told from one that was taken twice.
-fn warn_of_overlap(file: FileSummary) {
-  if file.repeats == 0 { return }
-
-  actions = file.repeats.with_noun("action")
-  _ = tell(0, "{file.name} repeats {actions} from earlier files, and each repeat is counted")
-}
-
-fn warn_of_left_out(experiment: Experiment, saw_both: [Text]) {
-  if saw_both.is_empty() { return }
-
-  accounts = saw_both.size.with_noun("listed account")
-  ids = saw_both.map(id => "\"{id}\"").join(", ")
-  _ = tell(0, "left out {accounts} that saw both designs of \"{experiment.name}\": {ids}")
-}
-
 // The outcomes that the report, the comparison and the JSON are made from.
 fn results(experiment: Experiment, customers: [Customer], listed: Set<Text>) -> List<Outcome> {
   // No listed account is there. Everyone else who takes part is, just as with no list.
@@ -185,18 +95,20 @@ fn results(experiment: Experiment, customers: [Customer], listed: Set<Text>) -> 
     }
   }
 
-  // Someone who saw both designs is either there or passed to the warning.
+  // Someone who saw both designs is either there or passed to the warning, which is printed.
   claim every customer in customers {
     if rules.saw(experiment, customer.events, :control)
         and rules.saw(experiment, customer.events, :trial) {
       (any outcome in result { outcome.customer == customer.id and outcome.saw_both() })
-        or any warn_of_left_out(_, named) returned _ { named.has(customer.id) }
+        or any warnings.about_left_out(_, named) returned some(_) { named.has(customer.id) }
     }
   }
 
+  claim after warnings.about_left_out(_, _) returned some(warning) { tell(warning) called }
+
   var outcomes = rebuild(experiment, customers)
   saw_both = leave_out(edit outcomes, listed)
-  warn_of_left_out(experiment, saw_both)
+  if warnings.about_left_out(experiment, saw_both) is some(warning) { tell(warning) }
   outcomes
 }
 
@@ -250,25 +162,28 @@ fn run(options: Options) {
   described = read_experiments(options.experiments)
   listed = read_listed(options.exclude)
   logs = read_logs(described, options.events)
-  warn_of_logs(described, logs)
+  for warning in warnings.about_logs(described, logs) { tell(warning) }
   output = render(options, described, logs.customers, listed)
   io.with_stdout(printer => printer(output)) catch e {
     fail Failure.write_failed("the output is incomplete: {e.text()}")
   }
 }
 
-// Prints the message on standard error, with any control characters escaped, and returns the code.
-fn tell(exit_code: u8, message: Str) -> u8 {
-  io.report(exit_code, "exposure: {system.unquoted_line(message)}")
+// Prints on standard error, with any control characters escaped.
+fn tell(message: Str) { Log.line("exposure: {system.unquoted_line(message)}") }
+
+fn give_up(exit_code: u8, message: Str) -> u8 {
+  tell(message)
+  exit_code
 }
 
 fn main() -> u8 {
   options = cli.read<Options>("exposure") catch e { return cli.report(e) }
   run(options) catch failure {
     return match failure {
-      :invalid_input(message) => tell(1, message)
-      :read_failed(message) => tell(2, message)
-      :write_failed(message) => tell(3, message)
+      :invalid_input(message) => give_up(1, message)
+      :read_failed(message) => give_up(2, message)
+      :write_failed(message) => give_up(3, message)
     }
   }
 
