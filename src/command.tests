@@ -4,8 +4,7 @@ import json
 import server/scenarios { CommandResult, write_file }
 import ./experiments { Experiment }
 import ./main
-import ./model { Sample }
-import ./samples { form, header }
+import ./samples { Sample, form, header }
 
 pub const example_experiments: [u8] = embed "../example/experiments.json"
 pub const example_events: [u8] = embed "../example/events.csv"

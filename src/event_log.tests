@@ -1,11 +1,5 @@
 import tasks
-import ./samples { form, header, second }
-
-pub fn read_files(files: [Text], described: [Experiment] = [form()]) -> Logs {
-  var log = EventLog.new()
-  for n, file in files { log.add_file(described, "{n}.csv", file) }
-  log.finish()
-}
+import ./samples { form, header, read_files, second }
 
 fn refusal(file: Str) -> Text {
   _ = read_files([file]) catch e { return "{e.line}: {e.reason}" }

@@ -7,9 +7,8 @@ import ./command {
   example, example_events, example_experiments, example_log_without, example_report, log_of_ann,
   printed, refused, small_form, with_tool, write_experiments, write_sample,
 }
-import ./model { Sample, Terms }
 import ./model_text { expected_report, expected_timeline }
-import ./samples { header, second }
+import ./samples { Sample, Terms, header, second }
 
 // The report, --customer and --json
 

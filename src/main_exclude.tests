@@ -5,9 +5,9 @@ import ./command {
   write_experiments, write_sample,
 }
 import ./experiments { Experiment }
-import ./model { Sample, Terms }
+import ./model { Model }
 import ./model_text { expected_report }
-import ./samples { header }
+import ./samples { Sample, Terms, header }
 
 fn short_form() -> Experiment { Experiment { ..example(), name: "form", actions: ["sent"] } }
 
@@ -334,7 +334,7 @@ test "--exclude gives what filtering the logs by hand does, and names whoever sa
     unfiltered = write_sample(sample)
     var warnings = run_command(unfiltered).stderr
     for (name, rows) in [("logo", sample.with_experiments_swapped()), ("form", sample)] {
-      ids = listed.filter(id => rows.model(id).saw_both()).map(id => "\"{id}\"")
+      ids = listed.filter(id => Model.new(rows, id).saw_both()).map(id => "\"{id}\"")
       if ids.is_empty() { continue }
 
       noun = if ids.size == 1 { "account" } else { "accounts" }

@@ -7,9 +7,8 @@ import ./command {
   refused, small_form, with_tool, write_experiments, write_sample,
 }
 import ./experiments { Experiment }
-import ./model { Row, Sample, Terms }
 import ./model_warnings { early_downloads_in, missing_events }
-import ./samples { header, second }
+import ./samples { Sample, SampleRow, Terms, header, second }
 
 // Runs the sample with every kind of output, and with all of its customers listed.
 fn expect_warnings(sample: Sample, topic: Str, expected: Str) {
@@ -280,7 +279,7 @@ test "each experiment warns of exactly the downloads that a slow clock may have 
   terms: Terms,
 ) with scenarios {
   drawn = Sample.new(seed, size, terms)
-  rows = drawn.rows.map(row => Row { ..row, at: row.at / 4 * 30 + row.at % 2 })
+  rows = drawn.rows.map(row => SampleRow { ..row, at: row.at / 4 * 30 + row.at % 2 })
   sample = Sample { rows, terms }
 
   var expected = ""

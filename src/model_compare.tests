@@ -4,10 +4,10 @@ import unicode
 import ./compare { compare }
 import ./comparisons { Days }
 import ./events { Customer, Event }
-import ./model { Model, Sample, Terms }
+import ./model { Model, models_of }
 import ./model_text { heading }
 import ./outcomes { rebuild }
-import ./samples { second }
+import ./samples { Sample, Terms, second }
 
 // A sample's log spans 25 seconds. Here each stands for six hours, so that time limits run out, and
 // often at the very instant of an action.
@@ -147,7 +147,7 @@ test "the comparison matches a slow model" (seed: u64, size: u8, terms: Terms, l
   samples = List.filled_by(size % 8, n => Sample.new(seed +% u64(n), size, terms))
   for n, sample in samples {
     for _ in 0..if n == 0 { 1 + size % 15 } else { 1 } {
-      models.append(sample.models())
+      models.append(models_of(sample))
       for customer in sample.customers() {
         events = customer.events.map(event => Event { ..event, time: stretched(event.time) })
         customers.push(Customer.new(customer.id, events))

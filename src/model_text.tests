@@ -1,11 +1,10 @@
 // Writes out what people read from the slow model, and compares it with the program's, byte for
 // byte.
-import json
 import unicode
-import ./export { export }
-import ./model { Model, Sample, Terms }
+import ./model { Model, models_of }
 import ./outcomes { Outcome }
 import ./report { report }
+import ./samples { Sample, Terms }
 import ./timeline { timeline }
 
 const designs = ["old", "new"]
@@ -43,7 +42,7 @@ fn summary(model: Model) -> Text {
   "originally {model.original()}, {model.group()}, {saw}"
 }
 
-fn explanation(model: Model, view: Int) -> Text {
+pub fn explanation(model: Model, view: Int) -> Text {
   device = model.rows[view].device
   assigned = model.assigned(view)
   assignment = model.assignments().last_where(i => i < view)
@@ -158,7 +157,7 @@ fn listing(title: Str, models: [Model], details: fn(Model) -> List<Text>) -> Tex
 }
 
 pub fn expected_report(sample: Sample) -> Text {
-  models = sample.models()
+  models = models_of(sample)
   mixed = models.filter(model => model.group() == "mixed")
   early = models.filter(model => not early_actions(model).is_empty())
   unassigned = models.filter(model => model.original() == "")
@@ -207,7 +206,7 @@ fn period_lines(model: Model, terms: Terms, start: Int, next: Int?) -> Text {
 }
 
 pub fn expected_timeline(sample: Sample, customer: Str) -> Text {
-  model = sample.model(customer)
+  model = Model.new(sample, customer)
   var text = "{heading(sample.terms)}\n{customer}: {summary(model)}\n"
   for i in model.assignments() {
     text += "  {when(model, i)} assigned {model.rows[i].design}\n"
@@ -239,18 +238,5 @@ test "each customer's timeline matches a slow model" (seed: u64, size: u8, terms
   for customer in sample.customers() {
     expect timeline(sample.experiment(), Outcome.new(sample.experiment(), customer))
       == expected_timeline(sample, customer.id)
-  }
-}
-
-test "the export explains each crossover as a slow model does" (seed: u64, size: u8, terms: Terms) {
-  sample = Sample.new(seed, size, terms)
-  exported = json.parse(export(sample.experiment(), sample.outcomes()))
-  for n, model in sample.models() {
-    expect exported.at("customers")
-        .item(n)
-        .at("crossovers")
-        .items()
-        .map(each => Text(each.at("explanation").text()))
-      == model.crossovers().map(i => explanation(model, i))
   }
 }

@@ -1,6 +1,6 @@
 // The warnings about damaged logs, worked out slowly from a sample's rows. They go by all of the
 // rows, so these look at neither the experiment's end nor a list of accounts.
-import ./model { Sample }
+import ./samples { Sample }
 
 // The events that an experiment needs and has no row of.
 pub fn missing_events(sample: Sample, experiment: Str) -> List<Text> {

@@ -1,9 +1,8 @@
 // Times as they're written, around a midnight that had a leap second.
 import json
-import ./event_log { read_files }
 import ./experiments
 import ./outcomes { Outcome }
-import ./samples { form, header }
+import ./samples { form, header, read_files }
 
 // The seconds are in the order that they happened.
 table Second | utc: Str              | paris: Str {
