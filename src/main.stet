@@ -5,14 +5,14 @@
 import cli
 import io
 import system
-import ./compare { compare }
-import ./comparisons { Days }
+import ./comparison_counts { Days }
+import ./comparison_report { comparison_report }
 import ./event_log { EventLog, Logs }
 import ./events { Customer }
 import ./exclusions { leave_out }
 import ./experiments { Experiment }
-import ./export { export }
 import ./invalid_line { InvalidLine }
+import ./json_report { json_report }
 import ./outcomes { Outcome, rebuild }
 import ./report { report }
 import ./rules
@@ -127,11 +127,11 @@ fn render(
     are_unlisted(outcomes, rebuild(experiment, customers), listed)
   }
 
-  claim before compare(experiment, outcomes, _) {
+  claim before comparison_report(experiment, outcomes, _) {
     are_unlisted(outcomes, rebuild(experiment, customers), listed)
   }
 
-  claim before export(experiment, outcomes) {
+  claim before json_report(experiment, outcomes) {
     are_unlisted(outcomes, rebuild(experiment, customers), listed)
   }
 
@@ -146,9 +146,9 @@ fn render(
   sections = described.map(experiment => {
     outcomes = results(experiment, customers, listed)
     if options.json {
-      export(experiment, outcomes)
+      json_report(experiment, outcomes)
     } else if options.compare {
-      compare(experiment, outcomes, options.within)
+      comparison_report(experiment, outcomes, options.within)
     } else {
       report(experiment, outcomes)
     }

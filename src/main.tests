@@ -222,8 +222,8 @@ test "the command prints what a slow model does, for each of two experiments" (
     expect run_command(command).stdout
       == expected_report(for_logo).replace("== form", "== logo") + "\n" + expected_report(sample)
     expect run_command("{command} --json").stdout
-      == export(for_logo.experiment(), for_logo.outcomes()).replace(`"form"`, `"logo"`)
-        + export(sample.experiment(), sample.outcomes())
+      == json_report(for_logo.experiment(), for_logo.outcomes()).replace(`"form"`, `"logo"`)
+        + json_report(sample.experiment(), sample.outcomes())
 
     if sample.rows.first()?.customer is some(id) {
       expect run_command("{command} --customer {id}").stdout

@@ -328,7 +328,7 @@ test "--exclude gives what filtering the logs by hand does, and names whoever sa
   others = sample.without(listed)
   with_tool(() => {
     by_hand = write_sample(others)
-    exported = run_command("{by_hand} --json").stdout
+    as_json = run_command("{by_hand} --json").stdout
     compared = run_command("{by_hand} --compare").stdout
 
     unfiltered = write_sample(sample)
@@ -347,7 +347,7 @@ test "--exclude gives what filtering the logs by hand does, and names whoever sa
     report = expected_report(others.with_experiments_swapped()).replace("== form", "== logo")
       + "\n"
       + expected_report(others)
-    for (option, stdout) in [("", report), ("--json", exported), ("--compare", compared)] {
+    for (option, stdout) in [("", report), ("--json", as_json), ("--compare", compared)] {
       expect run_command("{command} {option}") == CommandResult { stdout, stderr: warnings }
     }
 

@@ -1,8 +1,8 @@
 // Works out what --compare prints from the slow model, and compares it with the program's, byte for
 // byte. Its figures are floats, where the program's are exact.
 import unicode
-import ./compare { compare }
-import ./comparisons { Days }
+import ./comparison_counts { Days }
+import ./comparison_report { comparison_report }
 import ./events { Customer, Event }
 import ./model { Model, models_of }
 import ./model_text { heading }
@@ -164,6 +164,6 @@ test "the comparison matches a slow model" (seed: u64, size: u8, terms: Terms, l
   }
 
   for name in ["send", "cancel"] { expected += action_table(models, name, within) }
-  expect compare(experiment, rebuild(experiment, customers), within)
+  expect comparison_report(experiment, rebuild(experiment, customers), within)
     == expected + uneven(models) + why_mixed(models)
 }

@@ -1,6 +1,6 @@
 // Compares the JSON with the slow model, field by field.
 import json
-import ./export { export }
+import ./json_report { json_report }
 import ./model { Model, models_of }
 import ./model_text { explanation }
 import ./samples { Sample, Terms, second }
@@ -9,15 +9,15 @@ fn cells(node: json.Node, names: [Str]) -> Text {
   names.map(name => node.at(name).opt_text() else "").join(" ")
 }
 
-fn expect_same(model: Model, terms: Terms, exported: json.Node) {
-  expect cells(exported, ["original", "group"]) == "{model.original()} {model.group()}"
-  expect exported.at("saw_both").bool() == model.saw_both()
+fn expect_same(model: Model, terms: Terms, printed: json.Node) {
+  expect cells(printed, ["original", "group"]) == "{model.original()} {model.group()}"
+  expect printed.at("saw_both").bool() == model.saw_both()
 
-  expect exported.at("assignments").items().map(each => cells(each, ["time", "design"]))
+  expect printed.at("assignments").items().map(each => cells(each, ["time", "design"]))
     == model.assignments().map(i => "{second(model.rows[i].at)} {model.rows[i].design}")
 
   starts = model.period_starts()
-  periods = exported.at("periods").items().list()
+  periods = printed.at("periods").items().list()
   expect periods.map(period => cells(period, ["start", "design"]))
     == starts.map(i => "{second(model.rows[i].at)} {model.shown(i)}")
   for n, start in starts {
@@ -29,7 +29,7 @@ fn expect_same(model: Model, terms: Terms, exported: json.Node) {
   }
 
   changes = model.crossovers()
-  crossovers = exported.at("crossovers").items().list()
+  crossovers = printed.at("crossovers").items().list()
   expect crossovers.map(crossover => cells(crossover, ["time", "device", "design"]))
     == changes.map(i => "{second(model.rows[i].at)} {model.rows[i].device} {model.shown(i)}")
   for n, view in changes {
@@ -37,29 +37,29 @@ fn expect_same(model: Model, terms: Terms, exported: json.Node) {
     expect crossovers[n].at("cause").text() == model.cause(view)
   }
 
-  expect exported.at("actions")
+  expect printed.at("actions")
       .items()
       .map(action => cells(action, ["time", "name", "placement", "design"]))
     == model.actions().map(i => {
       "{second(model.rows[i].at)} {model.rows[i].name} {model.placement(i)} {model.last_seen(i)}"
     })
 
-  expect exported.at("actions").items().map(action => action.at("period").opt_int() else -1)
+  expect printed.at("actions").items().map(action => action.at("period").opt_int() else -1)
     == model.actions().map(action => starts.count(start => start < action) - 1)
 }
 
-test "the export matches a slow model" (seed: u64, size: u8, terms: Terms) {
+test "the JSON matches a slow model" (seed: u64, size: u8, terms: Terms) {
   sample = Sample.new(seed, size, terms)
-  exported = json.parse(export(sample.experiment(), sample.outcomes()))
+  printed = json.parse(json_report(sample.experiment(), sample.outcomes()))
   models = models_of(sample)
 
-  customers = exported.at("customers").items().list()
+  customers = printed.at("customers").items().list()
   expect customers.map(each => cells(each, ["customer"]))
     == models.map(model => Text(model.rows[0].customer))
   for n, model in models { expect_same(model, terms, customers[n]) }
 
   for n, design in ["old", "new"] {
-    totals = exported.at("totals").item(n)
+    totals = printed.at("totals").item(n)
     assigned = models.filter(model => model.original() == design)
     expect totals.at("assigned").int() == assigned.size
     for group in ["clean", "mixed", "unexposed"] {
@@ -68,11 +68,11 @@ test "the export matches a slow model" (seed: u64, size: u8, terms: Terms) {
   }
 }
 
-test "the export explains each crossover as a slow model does" (seed: u64, size: u8, terms: Terms) {
+test "the JSON explains each crossover as a slow model does" (seed: u64, size: u8, terms: Terms) {
   sample = Sample.new(seed, size, terms)
-  exported = json.parse(export(sample.experiment(), sample.outcomes()))
+  printed = json.parse(json_report(sample.experiment(), sample.outcomes()))
   for n, model in models_of(sample) {
-    expect exported.at("customers")
+    expect printed.at("customers")
         .item(n)
         .at("crossovers")
         .items()

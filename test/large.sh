@@ -44,8 +44,8 @@ grep -qx 'guided clean 0 100,000 0 100,000' squeezed
 "$PROGRAM" experiments.json events.csv --customer busy > timeline
 [ "$(grep -c '^Exposed to' timeline)" = 100000 ]
 
-"$PROGRAM" experiments.json events.csv --json > export
-[ "$(tr '{' '\n' < export | grep -c '^"customer":')" = 100001 ]
+"$PROGRAM" experiments.json events.csv --json > json
+[ "$(tr '{' '\n' < json | grep -c '^"customer":')" = 100001 ]
 
 "$PROGRAM" experiments.json events.csv --compare --within 1 | tr -s ' ' > squeezed
 grep -qx 'assigned 1 1 100.0% 100,000 100,000 100.0% 0.0 -20.0 to +86.7' squeezed
@@ -62,8 +62,8 @@ grep -qx 'Total 50,001 25,000 12,501 12,500' squeezed
 grep -q '^exposure: left out 12,500 listed accounts that saw both designs of ' warnings
 [ "$(tr ' ' '\n' < warnings | grep -c '^"c[0-9]*",*$')" = 12500 ]
 
-"$PROGRAM" experiments.json events.csv --exclude staff --json > export 2> warnings
-[ "$(tr '{' '\n' < export | grep -c '^"customer":')" = 50001 ]
+"$PROGRAM" experiments.json events.csv --exclude staff --json > json 2> warnings
+[ "$(tr '{' '\n' < json | grep -c '^"customer":')" = 50001 ]
 
 "$PROGRAM" experiments.json events.csv --exclude staff --compare 2> warnings | tr -s ' ' > squeezed
 grep -q '^assigned 1 1 100.0% 50,000 50,000 100.0% ' squeezed

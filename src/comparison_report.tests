@@ -4,7 +4,7 @@ import ./samples { customer, form }
 // Compares the given number of customers who follow each script, with one space between columns.
 fn lines_for(groups: [(Int, Str)]) -> List<Text> {
   customers = groups.flat_map(((count, script)) => List.filled(count, customer(script)))
-  compare(form(), rebuild(form(), customers), none)
+  comparison_report(form(), rebuild(form(), customers), none)
     .lines()
     .map(each => each.words().list().join(" "))
 }

@@ -1,7 +1,7 @@
 import ./outcomes { rebuild }
 import ./samples { customer, form, second }
 
-test "the export has the totals, and each customer's periods, crossovers and actions" {
+test "the JSON has the totals, and each customer's periods, crossovers and actions" {
   experiment = Experiment { ..form(), ends: second(9) }
   outcomes = rebuild(experiment, [
     customer("send, assign new, cancel, view phone, download phone, view phone, send", "ann"),
@@ -26,6 +26,6 @@ test "the export has the totals, and each customer's periods, crossovers and act
     `"periods":[{"design":"new","start":":02Z","end":":09Z","views":1}],`,
     `"crossovers":[],"actions":[]}]}`,
   ]
-  expect export(experiment, outcomes).replace("1970-01-01T00:00", "").replace(".000", "")
+  expect json_report(experiment, outcomes).replace("1970-01-01T00:00", "").replace(".000", "")
     == expected.join("") + "\n"
 }

@@ -1,6 +1,6 @@
 // What --compare prints for one experiment.
 import unicode
-import ./comparisons { Comparison, Days, count_acted, count_causes, count_included }
+import ./comparison_counts { Comparison, Days, count_acted, count_causes, count_included }
 import ./experiments { Experiment }
 import ./outcomes { Outcome }
 import ./shares { Share, Tenths, difference, interval }
@@ -10,7 +10,7 @@ import ./wording { heading, line }
 const z_for_95_percent = 196
 const z_for_uneven = 329
 
-pub fn compare(experiment: Experiment, outcomes: [Outcome], within: Days?) -> Text {
+pub fn comparison_report(experiment: Experiment, outcomes: [Outcome], within: Days?) -> Text {
   var sections: List<Text> = [heading(experiment) + time_limit_line(within)]
   for name in Set.of(experiment.actions) {
     sections.push(action_section(experiment, outcomes, name, within))

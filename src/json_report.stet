@@ -40,7 +40,7 @@ PeriodRecord is Json { writes_null = true }
 ActionRecord is Json { writes_null = true }
 
 // Returns one line of JSON.
-pub fn export(experiment: Experiment, outcomes: [Outcome]) -> Text {
+pub fn json_report(experiment: Experiment, outcomes: [Outcome]) -> Text {
   record = ExperimentRecord {
     experiment: experiment.name,
     totals: Design.all.map(design => totals_record(experiment, outcomes, design)),
