@@ -12,7 +12,7 @@ const z_for_uneven = 329
 
 pub fn comparison_report(experiment: Experiment, outcomes: [Outcome], within: Days?) -> Text {
   var sections: List<Text> = [heading(experiment) + time_limit_line(within)]
-  for name in Set.of(experiment.actions) {
+  for name in experiment.distinct_actions() {
     sections.push(action_section(experiment, outcomes, name, within))
   }
 

@@ -7,15 +7,16 @@ import ./replay { Sighting }
 // ways for a device to show a design that they aren't.
 pub type Cause =
   | new_assignment(assigned: Moment)
-  | other_device(previous: Text)
   | caught_up
-  | not_assigned
+  | other_device(previous: Text)
   | held_back(downloaded: Moment)
   | no_setting
   | old_setting(assigned: Moment)
   | wrong_download
+  | not_assigned
 
-// A cause without its details, as the JSON names it. They're in README.md's order.
+// A cause without its details, as the JSON names it. --compare lists them in this order, which is
+// also README.md's.
 pub type CauseCode =
   | new_assignment
   | caught_up
@@ -29,13 +30,13 @@ pub type CauseCode =
 pub fn Cause.code(self) -> CauseCode {
   match self {
     :new_assignment(_) => :new_assignment
-    :other_device(_) => :other_device
     :caught_up => :caught_up
-    :not_assigned => :not_assigned
+    :other_device(_) => :other_device
     :held_back(_) => :held_back
     :no_setting => :no_setting
     :old_setting(_) => :old_setting
     :wrong_download => :wrong_download
+    :not_assigned => :not_assigned
   }
 }
 

@@ -54,6 +54,9 @@ pub fn Experiment.has_screen(self, screen: Str) -> Bool { @screens.any(name => n
 
 pub fn Experiment.has_action(self, action: Str) -> Bool { @actions.any(name => name[..] == action) }
 
+// Each action once, in the order that they're first named, which a Set keeps.
+pub fn Experiment.distinct_actions(self) -> List<Name> { Set.of(@actions).keys() }
+
 pub fn Experiment.has_ended(self, at: Moment) -> Bool { @ends is some(end) and end <= at }
 
 pub data InvalidExperiments { reason: Text }

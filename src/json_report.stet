@@ -98,22 +98,17 @@ fn customer_record(experiment: Experiment, outcome: Outcome) -> CustomerRecord {
 }
 
 fn action_record(experiment: Experiment, outcome: Outcome, action: Action) -> ActionRecord {
-  uncredited = ActionRecord {
-    time: action.time,
-    name: action.name,
-    placement: "",
-    period: none,
-    design: none,
+  (placement, period): (Str, Int?) = match action.placement {
+    :before_assignment => ("before_assignment", none)
+    :before_exposure => ("before_exposure", none)
+    :during(index) => ("during", index)
   }
 
-  match action.placement {
-    :before_assignment => ActionRecord { ..uncredited, placement: "before_assignment" }
-    :before_exposure => ActionRecord { ..uncredited, placement: "before_exposure" }
-    :during(index) => ActionRecord {
-      ..uncredited,
-      placement: "during",
-      period: index,
-      design: experiment.design_name(outcome.periods[index].design()),
-    }
+  ActionRecord {
+    time: action.time,
+    name: action.name,
+    placement,
+    period,
+    design: period.map(index => Text(experiment.design_name(outcome.periods[index].design()))),
   }
 }

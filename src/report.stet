@@ -8,6 +8,8 @@ import ./wording { explain, heading, line, summarize, timestamp }
 
 pub fn report(experiment: Experiment, outcomes: [Outcome]) -> Text {
   var sections: List<Text> = [heading(experiment), totals_section(experiment, outcomes)]
+
+  // Unlike in --compare, an action that's named twice gets two tables.
   for name in experiment.actions { sections.push(action_section(experiment, outcomes, name)) }
   sections.push(customer_list("Mixed customers", outcomes, outcome => {
     if outcome.standing() == :mixed { crossover_entry(experiment, outcome) } else { none }

@@ -42,7 +42,7 @@ fn unviewed_screens(experiment: Experiment, coverage: Coverage) -> List<Text> {
 }
 
 fn untaken_actions(experiment: Experiment, coverage: Coverage) -> List<Text> {
-  Set.of(experiment.actions)
+  experiment.distinct_actions()
     .filter(action => not coverage.taken_actions.has(action))
     .map(action => "the logs have no action \"{action}\", an action of \"{experiment.name}\"")
 }
