@@ -162,7 +162,7 @@ fn run(options: Options) {
   described = read_experiments(options.experiments)
   listed = read_listed(options.exclude)
   logs = read_logs(described, options.events)
-  for warning in warnings.about_logs(described, logs) { tell(warning) }
+  warnings.about_logs(described, logs, tell)
   output = render(options, described, logs.customers, listed)
   io.with_stdout(printer => printer(output)) catch e {
     fail Failure.write_failed("the output is incomplete: {e.text()}")
