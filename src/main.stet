@@ -82,13 +82,16 @@ fn read_logs(described: [Experiment], files: [cli.File]) -> Logs {
   log.finish()
 }
 
+// Says that no listed account is there, and that everyone else is, just as with no list.
+spec fn are_unlisted(outcomes: [Outcome], everyone: [Outcome], listed: Set<Text>) -> Bool {
+  outcomes == everyone.filter(outcome => not listed.has(outcome.customer))
+}
+
 // The outcomes that the report, the comparison and the JSON are made from.
 fn results(experiment: Experiment, customers: [Customer], listed: Set<Text>) -> List<Outcome> {
-  // No listed account is there. Everyone else who takes part is, just as with no list.
-  claim every outcome in result { not listed.has(outcome.customer) }
-  claim result == rebuild(experiment, customers).filter(outcome => not listed.has(outcome.customer))
+  claim are_unlisted(result, rebuild(experiment, customers), listed)
 
-  // What they saw and did comes from their own events alone, whoever shares their devices.
+  // What the others saw and did comes from their own events alone, whoever shares their devices.
   claim every customer in customers {
     if not listed.has(customer.id) and rules.takes_part(experiment, customer.events) {
       result.has(Outcome.new(experiment, customer))
@@ -110,10 +113,6 @@ fn results(experiment: Experiment, customers: [Customer], listed: Set<Text>) -> 
   saw_both = leave_out(edit outcomes, listed)
   if warnings.about_left_out(experiment, saw_both) is some(warning) { tell(warning) }
   outcomes
-}
-
-spec fn are_unlisted(outcomes: [Outcome], everyone: [Outcome], listed: Set<Text>) -> Bool {
-  outcomes == everyone.filter(outcome => not listed.has(outcome.customer))
 }
 
 fn render(

@@ -2,7 +2,7 @@
 import ./events { Customer, Event }
 import ./experiments { Design, Experiment }
 import ./periods { Period, join_sightings, period_before, start_in_order }
-import ./replay { Assignment, as_seen, comes_from, is_original, replay }
+import ./replay { Assignment, as_seen, comes_from, replay }
 import ./rules { is_view_in }
 
 pub type Standing = clean | mixed | unexposed
@@ -36,7 +36,8 @@ pub type Outcome {
   }
 
 pub fn Outcome.new(experiment: Experiment, customer: Customer) -> Outcome {
-  // Every exposure begins with a view, so a customer who only downloaded has none.
+  // Every exposure begins with a view, so a customer who only downloaded has none. This and the
+  // claim about ordinary use don't go by `rules.all_seen`, so they're a check on it.
   claim every period in result.periods {
     any event in customer.events {
       is_view_in(experiment, event) and comes_from(period.first, event)
@@ -60,16 +61,16 @@ pub fn Outcome.new(experiment: Experiment, customer: Customer) -> Outcome {
     }
   }
 
-  claim every sighting in replay(experiment, customer).sightings { result.saw(sighting.design) }
-  claim is_original(experiment, customer.events, result.assignments.first())
   claim result.customer == customer.id
 
-  // The totals go by the design of their first assignment.
+  // Their original assignment is their first, and the totals go by its design.
   claim if customer.events.first_where(event => rules.is_assignment_in(experiment, event))
       is some(first) {
-    first.what is :assign(_, design) and result.original() == design
+    first.what is :assign(_, design)
+      and result.assignments.first() == Assignment { time: first.time, design }
+      and result.original() == design
   } else {
-    result.original() is none
+    result.assignments.is_empty() and result.original() is none
   }
 
   // They count as having seen just the designs that their views showed.
@@ -77,7 +78,8 @@ pub fn Outcome.new(experiment: Experiment, customer: Customer) -> Outcome {
     result.saw(design) == rules.saw(experiment, customer.events, design)
   }
 
-  // Nobody is said to have seen both unless they did.
+  // Nobody is said to have seen both unless they did. This is the check on `saw_both` itself, which
+  // the claim above doesn't mention.
   claim result.saw_both()
     == (rules.saw(experiment, customer.events, :control)
       and rules.saw(experiment, customer.events, :trial))
@@ -201,8 +203,6 @@ pub fn rebuild(experiment: Experiment, customers: [Customer]) -> List<Outcome> {
     == customers
       .filter(customer => rules.takes_part(experiment, customer.events))
       .map(customer => customer.id)
-
-  claim result.size == customers.count(customer => participant(experiment, customer) is not none)
 
   customers.filter_map(customer => participant(experiment, customer))
 }

@@ -28,7 +28,7 @@ pub spec fn comes_from(sighting: Sighting, event: Event) -> Bool {
 }
 
 // Says that `original` is the first assignment among the events, or none if they have none.
-pub spec fn is_original(experiment: Experiment, events: [Event], original: Assignment?) -> Bool {
+spec fn is_original(experiment: Experiment, events: [Event], original: Assignment?) -> Bool {
   if events.first_where(event => is_assignment_in(experiment, event)) is some(first) {
     original is some(assignment)
       and assignment.time == first.time
