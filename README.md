@@ -24,7 +24,7 @@ Build it with `stet build`, which writes tmp/main. Then:
     tmp/main example/experiments.json example/events.csv --json
     tmp/main example/experiments.json example/events.csv --compare
     tmp/main example/experiments.json example/events.csv --compare --within 7
-    tmp/main example/experiments.json example/events.csv --exclude staff.txt
+    tmp/main example/experiments.json example/events.csv --exclude example/staff.txt
 
 The first prints [example/report.txt](example/report.txt), which includes:
 
@@ -96,9 +96,10 @@ out of every experiment: the report's totals, `Assigned` included, its tables an
 comparisons and the JSON. Everyone else's results stay the same, even if they share a device with a
 listed account. A saved report or JSON file doesn't say that a list was used, so keep the list with it.
 
-The file is UTF-8, with one id on each line and no header:
+The file is UTF-8, with one id on each line and no header, as in
+[example/staff.txt](example/staff.txt):
 
-    qa1
+    bob
     test user
 
 - An id has to match the logs' `customer` whole, and in the same case.
@@ -121,7 +122,7 @@ by all of the rows. `--customer` shows a listed account as it does any other, so
 their own phone. Nobody who saw both designs is dropped quietly, so a listed account that did is
 named on standard error:
 
-    exposure: left out 2 listed accounts that saw both designs of "transfer-form": "qa1", "qa7"
+    exposure: left out 1 listed account that saw both designs of "transfer-form": "bob"
 
 ## The experiments file
 A JSON list, as in [example/experiments.json](example/experiments.json).

@@ -9,6 +9,15 @@ diff "$example/report.txt" out
 "$PROGRAM" "$example/experiments.json" "$example/events.csv" --compare > out
 diff "$example/comparison.txt" out
 
+# Each command in README.md runs as it's shown there.
+cp -R "$example" example
+mkdir -p tmp
+ln -s "$PROGRAM" tmp/main
+grep '^    tmp/main ' "$example/../README.md" > commands
+sh -e commands > out 2> err
+[ "$(cat err)" = \
+  'exposure: left out 1 listed account that saw both designs of "transfer-form": "bob"' ]
+
 # A log can come through a pipe.
 cat "$example/events.csv" | "$PROGRAM" "$example/experiments.json" /dev/stdin > out
 diff "$example/report.txt" out

@@ -1,0 +1,2 @@
+bob
+test user
