@@ -1,37 +1,41 @@
 # Which Version They Really Saw
 
-Being assigned to a design isn't the same as seeing it: phones keep old settings, and people use
-several devices. `exposure` replays assignments, downloads, launches and screen views to find what
-each customer saw, and places their actions in those exposure periods. Under each original
-assignment, it counts customers who are:
+`exposure` is a command that tells a product team which design each customer really saw in an app
+experiment. Being assigned to a design isn't the same as seeing it, because phones keep old settings
+and people use several devices. So it replays the logs of assignments, downloads, launches and screen
+views, and credits each action to the design that the customer had last seen.
 
-- **clean:** they saw their originally assigned design, and no other;
-- **mixed:** they saw the other design, whether or not they saw their own too;
-- **unexposed:** they saw neither.
+Each experiment has two designs, a control and a trial. Under each original assignment, the report
+counts three groups of customers:
 
-A view of the control counts as seeing it only once the customer is assigned, or has seen the trial
-on any device. Before then it's ordinary use of the app, whether the control was downloaded or built
-in. But if an experiment's `without_setting` is `neither`, every view of a downloaded design counts.
+- **Clean** customers saw their originally assigned design, and no other.
+- **Mixed** customers saw the other design, whether or not they saw their own too.
+- **Unexposed** customers saw neither.
 
-It explains every crossover, and lists everyone who acted after their assignment but before seeing
-either design.
+It also explains every crossover from one design to the other, and lists everyone who acted after
+their assignment but before seeing either design.
 
 ## Running it
-Build it with `stet build`, which writes tmp/main. Then:
+Build it, and give it [an experiments file](#the-experiments-file) and one or more
+[event logs](#the-event-logs). From this folder, these commands run the example:
 
+    stet build
     tmp/main example/experiments.json example/events.csv
-    tmp/main example/experiments.json example/events.csv --customer bob
-    tmp/main example/experiments.json example/events.csv --json
-    tmp/main example/experiments.json example/events.csv --compare
-    tmp/main example/experiments.json example/events.csv --compare --within 7
-    tmp/main example/experiments.json example/events.csv --exclude example/staff.txt
 
-The first prints [example/report.txt](example/report.txt), which includes:
+That prints [example/report.txt](example/report.txt), which includes these totals:
 
     Originally  Assigned  Clean  Mixed  Unexposed
     classic            2      1      1          0
     guided             3      1      1          1
     Total              5      2      2          1
+
+These options give other results from the same files:
+
+    tmp/main example/experiments.json example/events.csv --customer bob
+    tmp/main example/experiments.json example/events.csv --json
+    tmp/main example/experiments.json example/events.csv --compare
+    tmp/main example/experiments.json example/events.csv --compare --within 7
+    tmp/main example/experiments.json example/events.csv --exclude example/staff.txt
 
 `--customer` shows one person's exposure periods, with their actions inside them. `--json` prints a
 line for each experiment, with its totals and every customer's periods, crossovers and actions.
@@ -40,9 +44,47 @@ two of those three can be used together. `--exclude`
 [leaves out staff and test accounts](#leaving-out-staff-and-test-accounts), and can go with any.
 
 It exits with 1 for invalid input or an unknown `--customer`, 2 for a wrong option or a file that
-can't be read as UTF-8, 3 if output was lost, and 141 if its reader closed the pipe. Logs are held
-in memory, and replayed once for each experiment. A million events take about a second with one
-experiment, and 6 seconds with 50. They need up to 500 MB, or about 800 MB with `--json`.
+can't be read as UTF-8, 3 if output was lost, and 141 if its reader closed the pipe.
+
+## What's proved, and what's tested
+These rules are proved for any run that finishes. They're about how the results are worked out, and
+not how they're printed. "Saw" means [a view that counts](#which-views-count), before the
+experiment's end.
+
+- **No row is lost.** Each row of an accepted log becomes one event of its customer's, in time order,
+  or is counted as left out because its experiment is unknown.
+- **Customers saw just what the experiment's rules say that their devices showed.** A download alone
+  exposes nobody, and one device never changes another's settings.
+- **The totals add up.** Each assigned customer is counted once under their first assignment, as
+  clean, mixed or unexposed, unless `--exclude` lists them.
+- **Nobody who saw both designs is dropped.** They're in the results, where they're mixed if they
+  were assigned, or else they're among the names for the warning about listed accounts.
+- **No action is credited to a later exposure.** For each customer in the results, each of the
+  experiment's actions is there once, and goes to the design that was last seen before it, if any.
+- **Every crossover is found,** and its cause fits the customer's assignment and settings then.
+- **The comparisons have the same customers as the totals.** Each counts once if they acted as
+  [described below](#comparing-the-designs), and the causes add up to the mixed customers.
+- **An accepted list leaves out exactly the accounts on its lines,** and changes nobody else's
+  results.
+- **Several warnings go by exact facts.** Those are the warnings about actions that nobody took,
+  missing exports, slow clocks, stray quotes and repeats.
+- **Reading the experiments file never crashes,** whatever it holds.
+
+Everything else is only tested. That includes:
+
+- what's read from the options, the experiments file and a row's cells, which of those are refused,
+  and which characters a list trims or refuses;
+- that the command uses every file and option that it's given, and that `--customer` ignores the lists;
+- the order of events of one kind at one instant, which cause is given where several fit, and details
+  such as a period's end and number of views, the device last used, and who was reassigned and when;
+- the rates, the differences and their intervals, and whether groups are uneven;
+- all that's printed, including the report's lists, every warning, line numbers and the exit codes;
+- that a whole run never crashes. Indexes and sums that aren't proved safe are checked as it runs.
+
+The tests compare every kind of output with a slow, separate model on random logs. They also try
+randomly damaged files, and run a million events through the built program. `stet prove` checks the
+proofs, `stet test --scripts` runs the tests, and `stet prove --list-claims` prints each proved rule
+in full.
 
 ## Comparing the designs
 `--compare` asks whether more customers act under the trial. It prints a table for each action, as
@@ -94,7 +136,7 @@ end of the logs cut their time short, so rates run low until everyone has had th
 Accounts that were told to try the trial can make it look like a winner. `--exclude FILE` leaves them
 out of every experiment: the report's totals, `Assigned` included, its tables and lists, the
 comparisons and the JSON. Everyone else's results stay the same, even if they share a device with a
-listed account. A saved report or JSON file doesn't say that a list was used, so keep the list with it.
+listed account. A saved report or JSON file doesn't say that a list was used.
 
 The file is UTF-8, with one id on each line and no header, as in
 [example/staff.txt](example/staff.txt):
@@ -125,7 +167,7 @@ named on standard error:
     exposure: left out 1 listed account that saw both designs of "transfer-form": "bob"
 
 ## The experiments file
-A JSON list, as in [example/experiments.json](example/experiments.json).
+This file is a JSON list, as in [example/experiments.json](example/experiments.json).
 
 | Field | Meaning |
 |-|-|
@@ -138,7 +180,7 @@ A JSON list, as in [example/experiments.json](example/experiments.json).
 | `ends` | Optional. Events from this time on are left out |
 
 ## The event logs
-One or more CSV files, with the columns `time`, `customer`, `device`, `event`, `name` and `design`.
+Each log is a CSV file with the columns `time`, `customer`, `device`, `event`, `name` and `design`.
 Rows can be in any order, but a customer's events of one kind at the same time are taken in the
 order that they're read. Times are RFC 3339, such as `2027-01-04T10:30:00+01:00`. A leap second,
 such as `23:59:60Z`, is refused here and in `ends`.
@@ -154,6 +196,13 @@ such as `23:59:60Z`, is refused here and in `ends`.
 Log fractions of a second if you can. Logs in whole seconds can put a view on the wrong side of a
 download: one that came just before it, in the same second, is taken to have come after it, and so
 may be given the wrong design.
+
+## Which views count
+A view of the trial always counts as seeing it. A view of the control counts only once the customer
+is assigned, or has seen the trial on any device. Before then it's ordinary use of the app, whether
+the control was downloaded or built in. But if an experiment's `without_setting` is `neither`, every
+view of a downloaded design counts. An exposure period begins at the first view that counts, and
+another at each change of design.
 
 [NOTES.md](NOTES.md) says how ties and other unclear cases are decided.
 
@@ -197,93 +246,11 @@ that wasn't originally assigned. In the JSON, each has one of these causes.
 | `wrong_download` | The device was sent one design while the customer was assigned the other |
 | `not_assigned` | The customer had no assignment at the time |
 
-## What's proved, and what's tested
-The rules below are proved for any run that finishes. They cover how the results are worked out, and
-not how they're printed. In them, "saw" means a view that counts, as the top of this page describes,
-and an experiment has only the events from before its `ends`.
+## Time and memory
+The logs are held in memory, and replayed once for each experiment. A million events take about a
+second with one experiment, and 6 seconds with 50. With one experiment they need up to 500 MB, or
+about 800 MB with `--json`.
 
-**Reading the experiments file**
-- Reading it never panics, whatever it holds: it's either accepted or refused. That an accepted one
-  can then be used without a crash is only tested.
-
-**Reading the logs**
-- Each row of an accepted file becomes one event, except that an assignment or a download for an
-  unknown experiment is counted as left out. A later file never removes an earlier one's events.
-- An id is one customer, however many files it's in. They have each of their events once, in time
-  order. Different kinds of event at one instant go in the order that NOTES.md gives.
-- The warning that nobody took an action goes by an exact list of the actions in the logs.
-- The warning about repeats goes by an exact count of the file's action rows that have the same
-  customer, name and instant as one in an earlier file. Those rows still become events.
-- The warnings about missing exports go by an exact record of which experiments have an assignment
-  or a download, and of whether anyone has a launch.
-- The warning about slow clocks goes by an exact count of the experiment's blank downloads that came
-  before their customer's first assignment by 60 seconds or less.
-- The warning about stray quotes goes by an exact count of the file's rows that have a cell of several
-  lines. The line that it gives is only tested.
-
-**What a customer saw**
-- Exactly the views that count are found, each with the design that the experiment's rules say it
-  showed. [src/rules.stet](src/rules.stet) states those rules, separately from the code that applies
-  them.
-- No view of the trial is missed, and nor is any view of a design after the customer was assigned or
-  saw the trial. Where the experiment says `neither`, no view of a downloaded design is missed.
-- Where devices fall back on the control, a view of it never counts until the customer has been
-  assigned or has seen the trial.
-- One device's downloads, launches and views never change another's settings.
-- An exposure period begins at the first view that counts and at each change of design, and nowhere
-  else. So downloads alone expose nobody.
-
-**The results**
-- They have everyone who was assigned or saw a design, once each, apart from the accounts that
-  `--exclude` lists. They have nobody else.
-- A customer in them is marked as seeing both designs if they did, and only then. If they were also
-  assigned, they're mixed.
-- Each customer's original assignment is their first. Clean, mixed and unexposed customers are
-  counted under it, and add up to those assigned.
-- For each customer in them, each of the experiment's actions is there once, at its own time.
-- An action is credited to the design last seen strictly before it, and never to a later exposure.
-  With no exposure yet, it's "before assignment" only if the customer hadn't been assigned. An
-  action's table counts it once, in the right column, if the customer was ever assigned.
-- Every period after a customer's first has one crossover, and so does a first period of the design
-  that they weren't originally assigned. There are no others.
-- A crossover's cause fits the customer's assignment, and their settings on that device, at that
-  view. A download is blamed only if the customer was assigned the other design when it was made.
-
-**The comparisons**
-- Each side of a comparison has as many customers as the report's totals give it, whatever they did
-  and whatever the time limit. "Uneven" lines go by the same numbers.
-- `Acted` counts a customer once if they have an action that counts, as
-  [Comparing the designs](#comparing-the-designs) describes, and counts nobody else. No action counts
-  from before the first assignment, or after the time limit. Among the exposed and the clean, none
-  counts unless a design was seen before it.
-- The causes add up to each design's mixed customers, each counted by their first crossover.
-
-**Leaving out accounts**
-- An accepted list gives exactly the ids on its lines, and a list is refused just when an id has a
-  character that isn't allowed. Which characters those are, which are trimmed, and the line that a
-  refusal gives are only tested.
-- Once an id has been read from a list, that account is left out of the results that the report, the
-  comparisons and the JSON are made from.
-- Everyone else keeps the group, periods, crossovers and actions that they'd have with no list,
-  whoever shares their devices.
-- Anyone who saw both designs is either in the results or among the names for the warning.
-
-**Only tested**
-- What's read from the options, the experiments file and a row's cells, and which experiments files
-  and logs are refused.
-- That the command uses every log, list and experiment that it's given, and the limit from
-  `--within`, and that `--customer` ignores the lists.
-- That events of one kind at one instant stay in the order that they were read.
-- Which cause is given where several fit, the time of a reassignment, and which device the customer
-  last used, which decides between `caught_up` and `other_device`.
-- A period's end, its number of views and its last view, and who was reassigned or had downloaded a
-  setting.
-- The rates, differences and intervals, whether groups are uneven, and the causes' names and order.
-- All that's printed, including the report's lists and its lines below the totals, every warning and
-  the exit codes.
-
-On random logs in several files, the tests compare the report, the comparison, each customer's
-timeline and the JSON with a slow, separate model. They check `--exclude` against filtering those
-logs by hand, try randomly damaged lists, logs and experiments files, and run a million events
-through the built program. Nothing proves that a whole run can't crash: indexes and sums that aren't
-proved safe are checked as it runs.
+Memory also grows with the output, which is built whole before it's printed. Experiments that share
+an action each report it, so the output can be far larger than the logs. With 50 such experiments,
+250,000 rows took 1,124 MB with `--json`, which is about twice the size of the output.
